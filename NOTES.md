@@ -1,0 +1,20 @@
+# Notes
+
+## Open questions
+- **What do the district's real files look like?** SPEC.md gives no format and asks for the old
+  recorder to be written here, so the format is this project's own. No file from a real tablet has
+  been tried.
+- **May a teacher erase or move a pupil's ink?** SPEC.md only protects the teacher's marks. Here
+  each person's eraser, move and undo work on their own layer alone, so a pupil's work is just as
+  safe.
+- **Should a damaged file yield a page, as one that's cut short does?** Here it's refused, since the
+  part that can't be read may erase or undo some of the ink before it.
+
+## Rules that must always hold
+1. Ink that I erased never appears in an export, and erasing takes only what the eraser touched.
+2. What I undid leaves no trace.
+3. Nothing that a pupil does removes or changes a teacher's marks.
+4. The points that survive are exactly those that the old reader finds.
+5. A file that's cut short gives my page as of its last complete action.
+6. A clean copy holds the ink that was left on my page, and nothing of what I took back.
+7. The file that's being read is never overwritten.
