@@ -29,3 +29,25 @@ dx + 7 and its low four are dy + 7, where both dx and dy run from -7 to 7. If th
 further between two samples, the recorder fills in points along the straight line.
 
 Every point is on the page, and so is a moved box, both before and after the move.
+
+## What's left on the page
+Each layer is a list of strokes, and an action only affects the layer that it names. The teacher's
+layer lies over the pupil's.
+
+- **Draw** adds a stroke at the end of the list. Its ink is everything within the pen's radius of
+  the lines between its points. A stroke of one point is a dot.
+- **Erase** presses a disc at each point of its path. The smallest eraser's discs still overlap, so
+  no line slips between them. A disc touches a point, or a line between two neighbouring points, if
+  its centre is no further from it than the eraser's radius plus the pen's. Each touched point is
+  removed, and the stroke is split at each touched line. The pieces take the stroke's place in the
+  list, and are strokes of their own from then on.
+- **Move** shifts each stroke whose points are all in the box, edges included, along with the box.
+- **Undo** cancels the layer's latest draw, erase or move that isn't canceled yet, even one that
+  changed nothing. If there's none, it does nothing. There's no redo.
+
+## Files that aren't whole
+A file that stops before the end of its closing record is *cut short*, and its page is that of its
+complete records. That's a blank page if it stops inside `INK1`, or is empty.
+
+A file is *damaged* if a complete head or record fails its check, if a complete record breaks a rule
+above, or if anything follows the closing record. It has no page.

@@ -36,6 +36,20 @@ ink_written ink_move(FILE *file, ink_layer layer, ink_box box, ink_point to);
 ink_written ink_undo(FILE *file, ink_layer layer);
 ink_written ink_close(FILE *file);
 
+/* The page reader. */
+
+/* A point that's left on the page. A stroke is a run of marks, of which only the first isn't joined
+ * to the one before it. */
+typedef struct { ink_point point; ink_pen pen; int is_joined; } ink_mark;
+typedef struct { ink_mark *marks; size_t count, capacity; } ink_marks;
+typedef struct { ink_marks layers[INK_LAYERS]; } ink_page;
+
+typedef enum { INK_WHOLE, INK_CUT_SHORT, INK_DAMAGED } ink_condition;
+
+/* Fills in `page`, which the caller has to free. A damaged file leaves it blank. */
+ink_condition ink_read_page(const uint8_t *bytes, size_t size, ink_page *page);
+void ink_free_page(ink_page *page);
+
 /* Helpers that the library's parts share. */
 
 int ink_is_on_page(ink_point point);

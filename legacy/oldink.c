@@ -1,6 +1,7 @@
 /* Runs the notebook's library without a tablet.
  *
  *   oldink record < SCRIPT > FILE
+ *   oldink read < FILE
  *
  * Each line of a script is blank, a comment that starts with #, or one of these, where LAYER is
  * pupil or teacher:
@@ -9,6 +10,8 @@
  *   erase LAYER RADIUS X,Y...
  *   move LAYER TOP_LEFT BOTTOM_RIGHT NEW_TOP_LEFT
  *   undo LAYER
+ *
+ * `read` prints a draw line for each stroke that's left on the page.
  */
 #define _POSIX_C_SOURCE 200809L
 #include <stdlib.h>
@@ -93,9 +96,45 @@ static int record_script(void) {
   return outcome == INK_WRITTEN ? 0 : 2;
 }
 
+static void print_layer(const char *name, const ink_marks *layer) {
+  for (size_t i = 0; i < layer->count; i++) {
+    ink_mark mark = layer->marks[i];
+    if (!mark.is_joined) {
+      printf("draw %s %d %02x%02x%02x", name, mark.pen.radius, mark.pen.red, mark.pen.green,
+             mark.pen.blue);
+    }
+    printf(" %d,%d", mark.point.x, mark.point.y);
+    if (i + 1 == layer->count || !layer->marks[i + 1].is_joined) putchar('\n');
+  }
+}
+
+static int print_page(void) {
+  uint8_t *bytes = NULL;
+  size_t size = 0, capacity = 0;
+  for (int byte; (byte = getchar()) != EOF;) {
+    bytes = ink_reserve(bytes, &capacity, size + 1, 1);
+    bytes[size++] = (uint8_t)byte;
+  }
+
+  ink_page page;
+  ink_condition condition = ink_read_page(bytes, size, &page);
+  for (int i = 0; i < INK_LAYERS; i++) print_layer(layer_names[i], &page.layers[i]);
+  if (condition == INK_CUT_SHORT) puts("# cut short");
+  ink_free_page(&page);
+  free(bytes);
+
+  if (ferror(stdin) || fflush(stdout) != 0) {
+    perror("oldink");
+    return 2;
+  }
+  if (condition == INK_DAMAGED) fputs("oldink: the file is damaged\n", stderr);
+  return condition == INK_DAMAGED;
+}
+
 int main(int argc, char **argv) {
   if (argc == 2 && strcmp(argv[1], "record") == 0) return record_script();
+  if (argc == 2 && strcmp(argv[1], "read") == 0) return print_page();
 
-  fputs("usage: oldink record < SCRIPT > FILE\n", stderr);
+  fputs("usage: oldink record < SCRIPT > FILE\n       oldink read < FILE\n", stderr);
   return 2;
 }

@@ -31,3 +31,35 @@ for line in 'draw pupil 3 000000' 'draw pupil 0 000000 1,1' 'draw pupil 3 000000
   echo "$line" | ./oldink record > refused.ink 2> err || code=$?
   expect_equal "$code $(cat refused.ink) $(cat err)" "2 INK1 oldink: line 1 isn't valid"
 done
+
+# The pupil erases the middle of both lines and moves one piece. The undo takes back the pupil's
+# dot, and not the teacher's later one.
+./oldink record > page.ink <<END
+draw pupil 1 000000 0,10 35,10
+draw teacher 1 ff0000 14,10 21,10
+erase pupil 5 17,10
+move pupil 20,0 40,20 120,100
+draw pupil 1 000000 50,50
+draw teacher 1 ff0000 60,60
+undo pupil
+END
+expect_equal "$(./oldink read < page.ink)" "draw pupil 1 000000 0,10 7,10
+draw pupil 1 000000 128,110 135,110
+draw teacher 1 ff0000 14,10 21,10
+draw teacher 1 ff0000 60,60"
+
+# The first record ends at byte 28.
+expect_equal "$(head -c 27 page.ink | ./oldink read)" "# cut short"
+expect_equal "$(head -c 28 page.ink | ./oldink read)" "draw pupil 1 000000 0,10 7,10 14,10 21,10 28,10 35,10
+# cut short"
+
+# A file can be cut anywhere, but no byte of it can be changed.
+for at in $(seq 0 $(($(wc -c < each.ink) - 1))); do
+  head -c "$at" each.ink | ./oldink read > out
+  expect_equal "$(tail -n 1 out)" "# cut short"
+
+  code=0
+  { head -c "$at" each.ink; printf '~'; tail -c "+$((at + 2))" each.ink; } |
+    ./oldink read > out 2>&1 || code=$?
+  expect_equal "$code $(cat out)" "1 oldink: the file is damaged"
+done
