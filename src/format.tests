@@ -1,0 +1,87 @@
+import codec
+
+fn hex(digits: Str) -> List<u8> { codec.from_hex(digits) else panic("the test's hex is valid") }
+
+// What the old recorder writes for one action of each kind, as test/legacy.sh checks.
+fn one_of_each() -> List<u8> {
+  hex(
+    "494e4b31"
+      + "440c000000b700031020302c011400e6c7c7aaf3c35a"
+      + "4506000000bc0105010002002ab04355"
+      + "4d0d000000bf0001000200030004000500060020eb7bc6"
+      + "5501000000ab017f9f291d"
+      + "4300000000bcc626d9fa"
+  )
+}
+
+fn at(x: ink.X, y: ink.Y) -> Point { Point { x, y } }
+
+// A file of one record, whose checks are right whatever it holds.
+fn file_with(kind: u8, body: [u8]) -> List<u8> {
+  var record: List<u8> = [kind]
+  record.put_le32(u32(body.size))
+  record.push(0xff ^ kind ^ record[1] ^ record[2] ^ record[3] ^ record[4])
+  record.extend(body)
+  record.put_le32(crc.crc32(0, record))
+  concat(["INK1", record])
+}
+
+test "each kind of action is unpacked" {
+  pen = Pen { radius: 3, red: 0x10, green: 0x20, blue: 0x30 }
+  points: Trace = [at(300, 20), at(307, 19), at(312, 19), at(317, 19)]
+  actions: List<Action> = [
+    :change(:pupil, :draw(Stroke { pen, points })),
+    :change(:teacher, :erase(Rub { radius: 5, centres: [at(1, 2)] })),
+    :change(:pupil, :move(Drag { area: Area { low: at(1, 2), high: at(3, 4) }, to: at(5, 6) })),
+    :undo(:teacher),
+  ]
+
+  expect read(one_of_each()) == History { actions, is_cut_short: false }
+}
+
+test "a file that's cut at any byte gives its complete actions" {
+  file = one_of_each()
+  for size in 0..file.size {
+    complete = [26, 42, 65, 76].count(end => end <= size)
+    expect read(file[..size])
+      == History { actions: read(file).actions[..complete], is_cut_short: true }
+  }
+}
+
+test "a changed byte is damage, and is never taken for a cut" {
+  whole = one_of_each()
+  for offset in 0..whole.size {
+    for flipped in 1..=255 {
+      var file = copy whole
+      file[offset] ^= u8(flipped)
+      expect read(file) fails Damage { .. }
+    }
+  }
+}
+
+test "a record that passes its checks but breaks a rule is damage" {
+  (kind, body) = each(
+    ("D", "020100000000000000"),    // There's no layer 2.
+    ("D", "000000000000000000"),    // The pen has no radius.
+    ("D", "0001000000000000"),      // Its first point isn't whole.
+    ("D", "000100000034080000"),    // It starts off the page.
+    ("D", "00010000000000000067"),  // It steps off the page.
+    ("D", "000100000000000000f7"),  // The step is too long.
+    ("E", "000400000000"),          // The eraser is too small.
+    ("E", "0005000000007f"),
+    ("M", "00020000000100000000000000"),  // The box is inside out.
+    ("M", "00000000000100000033080000"),  // The box ends up off the page.
+    ("M", "00000000000000010000009a0b"),
+    ("M", "0000000000000000000000000000"),
+    ("U", ""),
+    ("U", "0000"),
+    ("C", "00"),
+    ("R", "00"),
+  )
+
+  expect read(file_with(kind[0], hex(body))) fails Damage { offset: 4, problem: :bad_action }
+}
+
+expect read("%PDF") fails Damage { offset: 0, problem: :not_a_notebook }
+expect read("X") fails Damage { offset: 0, problem: :not_a_notebook }
+expect read(concat([one_of_each(), "\0"])) fails Damage { offset: 86, problem: :after_close }
