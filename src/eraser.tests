@@ -1,0 +1,41 @@
+import ./ink { X, Y }
+import ./samples { stroke, trace }
+
+// The smallest eraser reaches a line of the thinnest pen from 6 away.
+fn erased(original: Stroke, centres: [(X, Y)]) -> List<Stroke> {
+  Eraser(Rub { radius: 5, centres: trace(centres) }).split(original)
+}
+
+fn line() -> Stroke { stroke([(0, 10), (7, 10), (14, 10), (21, 10), (28, 10)]) }
+
+test "erasing the middle of a stroke leaves its two ends" {
+  expect erased(line(), [(14, 10)]) == [stroke([(0, 10), (7, 10)]), stroke([(21, 10), (28, 10)])]
+}
+
+test "a stroke can lose an end, be left as dots, or go altogether" {
+  expect erased(line(), [(0, 10)]) == [stroke([(7, 10), (14, 10), (21, 10), (28, 10)])]
+  expect erased(line(), [(7, 10), (21, 10)])
+    == [stroke([(0, 10)]), stroke([(14, 10)]), stroke([(28, 10)])]
+  expect erased(line(), [(3, 10), (14, 10), (25, 10)]) == []
+}
+
+test "a line is cut even if the eraser misses both of its ends" {
+  expect erased(line(), [(10, 16)])
+    == [stroke([(0, 10), (7, 10)]), stroke([(14, 10), (21, 10), (28, 10)])]
+  expect erased(line(), [(10, 17)]) == [line()]
+}
+
+test "a dot is erased if the eraser just touches its edge" {
+  dot = stroke([(10, 10)])
+  expect erased(dot, [(16, 10)]) == []
+  expect erased(dot, [(16, 11)]) == [dot]
+  expect erased(Stroke { ..dot, pen: Pen { ..dot.pen, radius: 2 } }, [(16, 11)]) == []
+}
+
+test "every centre of a long rub counts" {
+  var centres = List.filled(70, Point { x: 500, y: 500 })
+  centres[each(0..70)] = Point { x: 10, y: 10 }
+  dot = stroke([(10, 10)])
+  near = Eraser(Rub { radius: 5, centres }).near(geometry.bounds(dot.points), dot.pen)
+  expect near is some(eraser) and eraser.split(dot) == []
+}
