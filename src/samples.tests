@@ -11,6 +11,16 @@ pub fn stroke(points: [(X, Y)]) -> Stroke {
 
 pub fn draw(layer: Layer, points: [(X, Y)]) -> Action { :change(layer, :draw(stroke(points))) }
 
+// A rub of the smallest eraser.
+pub fn erase(layer: Layer, centres: [(X, Y)]) -> Action {
+  :change(layer, :erase(Rub { radius: 5, centres: trace(centres) }))
+}
+
+pub fn move(layer: Layer, low: (X, Y), high: (X, Y), to: (X, Y)) -> Action {
+  points = trace([low, high, to])
+  :change(layer, :move(Drag { area: Area { low: points[0], high: points[1] }, to: points[2] }))
+}
+
 // A history that's crowded into the page's first or last corner, so that its actions meet each
 // other and the edges. No step is so long that the recorder would add points.
 pub fn history(seed: u64, length: Int) -> List<Action> {

@@ -1,0 +1,76 @@
+// Replays a history, to find the ink that was left on the page.
+import ./eraser { Eraser }
+import ./geometry
+import ./ink { Action, Area, Change, Drag, Layer, Point, Rub, Stroke }
+
+pub data Page { pupil: List<Stroke>, teacher: List<Stroke> }
+
+pub fn Page.strokes(self, layer: Layer) -> [Stroke] {
+  match layer {
+    :pupil => @pupil
+    :teacher => @teacher
+  }
+}
+
+pub fn replay(actions: [Action]) -> Page {
+  Page { pupil: play(standing(actions, :pupil)), teacher: play(standing(actions, :teacher)) }
+}
+
+// The layer's changes that weren't undone. The others are never played, so nothing has to be put
+// back.
+fn standing(actions: [Action], layer: Layer) -> List<Change> {
+  var changes = List<Change>()
+  for action in actions {
+    match action {
+      :change(whose, change) => if whose == layer { changes.push(change) }
+      :undo(whose) => if whose == layer { _ = changes.pop() }
+    }
+  }
+
+  changes
+}
+
+// A stroke with its bounds, which let most rubs and drags pass it by without reading its points.
+type Piece { stroke: Stroke, bounds: Area }
+
+fn Piece.new(take stroke: Stroke) -> Piece {
+  Piece { bounds: geometry.bounds(stroke.points), stroke }
+}
+
+fn play(take changes: List<Change>) -> List<Stroke> {
+  var pieces = List<Piece>()
+  for change in take changes {
+    match take change {
+      :draw(stroke) => pieces.push(Piece(stroke))
+      :erase(rub) => pieces = erased(pieces, rub)
+      :move(drag) => for edit piece in pieces { piece.move(drag) }
+    }
+  }
+
+  pieces.map(piece => piece.stroke)
+}
+
+fn erased(take pieces: List<Piece>, rub: Rub) -> List<Piece> {
+  eraser = Eraser(rub)
+  var left = List<Piece>()
+  for piece in take pieces {
+    if eraser.near(piece.bounds, piece.stroke.pen) is some(part) {
+      left.append(part.split(piece.stroke).map(stroke => Piece(stroke)))
+    } else {
+      left.push(piece)
+    }
+  }
+
+  left
+}
+
+fn Piece.move(edit self, drag: Drag) {
+  area = drag.area
+  if not geometry.has_point(area, @bounds.low) or not geometry.has_point(area, @bounds.high) {
+    return
+  }
+
+  (dx, dy) = (drag.to.x - area.low.x, drag.to.y - area.low.y)
+  points = @stroke.points.map(point => Point { x: point.x + dx, y: point.y + dy })
+  self = Piece(Stroke { pen: @stroke.pen, points })
+}

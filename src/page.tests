@@ -1,0 +1,43 @@
+import ./model
+import ./samples { draw, erase, move, stroke }
+
+fn line(layer: Layer) -> Action {
+  draw(layer, [(0, 10), (7, 10), (14, 10), (21, 10), (28, 10)])
+}
+
+test "a pupil's eraser, move and undo leave the teacher's marks alone" {
+  action = each(erase(:pupil, [(14, 10)]), move(:pupil, (0, 0), (50, 50), (9, 9)), :undo(:pupil))
+  before = replay([line(:pupil), line(:teacher)])
+  after = replay([line(:pupil), line(:teacher), action])
+  expect after.teacher == before.teacher and after.pupil != before.pupil
+}
+
+test "an eraser doesn't take what's drawn or moved there later" {
+  expect replay([erase(:pupil, [(14, 10)]), line(:pupil)]) == replay([line(:pupil)])
+
+  dot = draw(:pupil, [(90, 90)])
+  expect replay([dot, erase(:pupil, [(5, 5)]), move(:pupil, (90, 90), (90, 90), (5, 5))]).pupil
+    == [stroke([(5, 5)])]
+}
+
+test "a move takes only whole strokes, and an erased stroke's pieces are whole" {
+  drag = move(:pupil, (21, 10), (28, 10), (100, 200))
+  expect replay([line(:pupil), drag]) == replay([line(:pupil)])
+  expect replay([line(:pupil), erase(:pupil, [(14, 10)]), drag]).pupil
+    == [stroke([(0, 10), (7, 10)]), stroke([(100, 200), (107, 200)])]
+}
+
+test "undoing an erasure makes the stroke whole again, and undoing once more removes it" {
+  expect replay([line(:pupil), erase(:pupil, [(14, 10)]), :undo(:pupil)]) == replay([line(:pupil)])
+  expect replay([line(:pupil), erase(:pupil, [(14, 10)]), :undo(:pupil), :undo(:pupil)]).pupil == []
+}
+
+test "an undo with nothing to undo isn't saved up for later" {
+  expect replay([:undo(:pupil), line(:pupil)]) == replay([line(:pupil)])
+}
+
+test "matches a simple model" (seed: u64, length: u8) {
+  actions = samples.history(seed, length % 64)
+  page = replay(actions)
+  for layer in Layer.all { expect page.strokes(layer) == model.strokes(actions, layer) }
+}
