@@ -1,0 +1,34 @@
+// Draws a page as SVG. Nothing is painted over or hidden: the drawing has only the page's strokes.
+import markup
+import ./ink { Layer, Stroke, page_height, page_width }
+import ./page { Page }
+
+pub fn drawing(page: Page) -> Text {
+  var layers = List<Html>()
+  for layer in Layer.all {
+    shapes = page.strokes(layer).map(stroke => shape(stroke))
+    layers.push("<g id=\"{layer.name}\">\n{shapes}</g>\n")
+  }
+
+  document: Html = """
+    <svg xmlns="http://www.w3.org/2000/svg" width="{page_width / 10}mm" height="{page_height / 10}mm" viewBox="0 0 {page_width} {page_height}" fill="none" stroke-linecap="round" stroke-linejoin="round">
+    {layers}</svg>
+
+    """
+
+  document.text()
+}
+
+fn shape(stroke: Stroke) -> Html {
+  pen = stroke.pen
+  color = "#{pen.red.hex(2)}{pen.green.hex(2)}{pen.blue.hex(2)}"
+
+  // Some viewers draw nothing for a line that has no length.
+  first = stroke.points[0]
+  if stroke.points.all(point => point == first) {
+    return "<circle fill=\"{color}\" r=\"{pen.radius}\" cx=\"{first.x}\" cy=\"{first.y}\"/>\n"
+  }
+
+  points = stroke.points.map(point => "{point.x},{point.y}").join(" ")
+  "<polyline stroke=\"{color}\" stroke-width=\"{2 * pen.radius}\" points=\"{points}\"/>\n"
+}
