@@ -9,13 +9,13 @@ draw pupil 5 1f3a93 834,355 914,355
 draw pupil 5 1f3a93 830,395 910,395
 draw pupil 5 1f3a93 1026,325 1059,300 1045,440
 draw pupil 5 1f3a93 1131,322 1144,307 1162,300 1181,303 1195,314 1200,332 1194,350 1179,363 1160,368 1181,373 1196,387 1198,406 1189,425 1170,437 1148,440 1128,432 1116,416
-erase pupil 35 1250,295 1260,445 1295,295 1310,445
-draw pupil 5 1f3a93 1248,331 1257,316 1270,305 1287,300 1303,303 1316,313 1323,327 1322,344 1314,360 1235,440 1320,440
+erase pupil 35 1130,295 1140,445 1175,295 1190,445
+draw pupil 5 1f3a93 1128,331 1137,316 1150,305 1167,300 1183,303 1196,313 1203,327 1202,344 1194,360 1115,440 1200,440
 
 # An underline that ran on too far. The pupil shortens it, and rubs a gap in it.
 draw pupil 5 1f3a93 300,490 1700,490
-erase pupil 40 1420,490 1700,490
-erase pupil 30 1040,490
+erase pupil 40 1280,490 1700,490
+erase pupil 30 940,490
 
 # A scribble over it all, which is undone.
 draw pupil 12 000000 300,300 500,450 700,300 900,450 1100,300
