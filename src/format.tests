@@ -1,4 +1,6 @@
 import codec
+import ./old { Old }
+import ./samples
 
 fn hex(digits: Str) -> List<u8> { codec.from_hex(digits) else panic("the test's hex is valid") }
 
@@ -15,16 +17,6 @@ fn one_of_each() -> List<u8> {
 }
 
 fn at(x: ink.X, y: ink.Y) -> Point { Point { x, y } }
-
-// A file of one record, whose checks are right whatever it holds.
-fn file_with(kind: u8, body: [u8]) -> List<u8> {
-  var record: List<u8> = [kind]
-  record.put_le32(u32(body.size))
-  record.push(0xff ^ kind ^ record[1] ^ record[2] ^ record[3] ^ record[4])
-  record.extend(body)
-  record.put_le32(crc.crc32(0, record))
-  concat(["INK1", record])
-}
 
 test "each kind of action is unpacked" {
   pen = Pen { radius: 3, red: 0x10, green: 0x20, blue: 0x30 }
@@ -79,7 +71,9 @@ test "a record that passes its checks but breaks a rule is damage" {
     ("R", "00"),
   )
 
-  expect read(file_with(kind[0], hex(body))) fails Damage { offset: 4, problem: :bad_action }
+  file = concat(["INK1", samples.sealed(kind[0], hex(body))])
+  expect read(file) fails Damage { offset: 4, problem: :bad_action }
+  expect Old.read(file) is none
 }
 
 expect read("%PDF") fails Damage { offset: 0, problem: :not_a_notebook }

@@ -1,7 +1,6 @@
 // The command line, and all reading and saving of files.
 import cli
 import io
-import ./format
 import ./page { Page }
 import ./svg
 
@@ -26,15 +25,15 @@ fn Failure.report(self) -> u8 { io.report(@exit_code, "inkread: {@message}") }
 
 fn read_page(file: cli.File) -> Page {
   bytes = io.read(file.path()) catch e { fail Failure.of_io(e) }
-  history = format.read(bytes) catch damage {
+  reading = page.read(bytes) catch damage {
     fail Failure { exit_code: bad_notebook, message: "{file}: {damage}" }
   }
 
-  if history.is_cut_short {
+  if reading.is_cut_short {
     Log.line("inkread: {file}: cut short, so this is the page as of its last complete action")
   }
 
-  page.replay(history.actions)
+  reading.page
 }
 
 // Saves to `out`, or prints if there's none. The source may be the only copy of a pupil's work.

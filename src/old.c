@@ -56,3 +56,30 @@ static Bytes old_record(ActionList actions) {
   free(bytes);
   return result;
 }
+
+static StrokeList from_marks(ink_marks layer) {
+  StrokeList strokes = {0};
+  Point *points = stet_allocate(layer.count * sizeof *points);
+  for (size_t i = 0; i < layer.count; i++) {
+    ink_mark mark = layer.marks[i];
+    points[i] = (Point){mark.point.x, mark.point.y};
+    if (!mark.is_joined) {
+      Pen pen = {mark.pen.radius, mark.pen.red, mark.pen.green, mark.pen.blue};
+      stet_push(&strokes, (Stroke){pen, {.data = points + i, .size = 0}});
+    }
+    strokes.data[strokes.size - 1].points.size++;
+  }
+  return strokes;
+}
+
+static ReadingOrNone old_read(Bytes file) {
+  ink_page page;
+  ink_condition condition = ink_read_page(file.data, file.size, &page);
+  Reading reading = {
+      .page = {from_marks(page.layers[INK_PUPIL]), from_marks(page.layers[INK_TEACHER])},
+      .is_cut_short = condition == INK_CUT_SHORT,
+  };
+
+  ink_free_page(&page);
+  return (ReadingOrNone){.is_some = condition != INK_DAMAGED, .value = reading};
+}

@@ -1,5 +1,6 @@
 // Replays a history, to find the ink that was left on the page.
 import ./eraser { Eraser }
+import ./format
 import ./geometry
 import ./ink { Action, Area, Change, Drag, Layer, Point, Rub, Stroke }
 
@@ -10,6 +11,14 @@ pub fn Page.strokes(self, layer: Layer) -> [Stroke] {
     :pupil => @pupil
     :teacher => @teacher
   }
+}
+
+// What a reader makes of a file that isn't damaged.
+pub data Reading { page: Page, is_cut_short: Bool }
+
+pub fn read(file: [u8]) -> Reading {
+  history = format.read(file)
+  Reading { page: replay(history.actions), is_cut_short: history.is_cut_short }
 }
 
 pub fn replay(actions: [Action]) -> Page {

@@ -1,4 +1,5 @@
 // Short ways to write actions, and random histories, for the other tests.
+import crc
 import random
 import ./ink { Action, Area, Drag, Layer, Pen, Point, Rub, Stroke, Trace, X, Y }
 
@@ -19,6 +20,16 @@ pub fn erase(layer: Layer, centres: [(X, Y)]) -> Action {
 pub fn move(layer: Layer, low: (X, Y), high: (X, Y), to: (X, Y)) -> Action {
   points = trace([low, high, to])
   :change(layer, :move(Drag { area: Area { low: points[0], high: points[1] }, to: points[2] }))
+}
+
+// A record whose checks are right, whatever it holds.
+pub fn sealed(kind: u8, body: [u8]) -> List<u8> {
+  var record: List<u8> = [kind]
+  record.put_le32(u32(body.size))
+  record.push(0xff ^ kind ^ record[1] ^ record[2] ^ record[3] ^ record[4])
+  record.extend(body)
+  record.put_le32(crc.crc32(0, record))
+  record
 }
 
 // A history that's crowded into the page's first or last corner, so that its actions meet each
