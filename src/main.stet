@@ -1,12 +1,19 @@
 // The command line, and all reading and saving of files.
 import cli
 import io
-import ./page { Page }
+import system
+import ./compare
+import ./format { Damage }
+import ./old { Old }
+import ./page { Page, Reading }
 import ./svg
 
 // Reads the handwriting files of the classroom tablet notebook.
 type Command =
   | export(file: cli.File, Export)  // draw the ink that's left on the page, as SVG
+  | compare(files: Files)           // check that the old reader finds the same points
+
+type Files = List<cli.File> where it.size > 0
 
 data Export {
   out: cli.File?,  // save the drawing here, instead of printing it
@@ -19,20 +26,30 @@ type Failure { exit_code: u8, message: LogLine }
 
 const bad_notebook: u8 = 1
 const bad_path: u8 = 2
+const mismatch: u8 = 3
 
 fn Failure.of_io(error: io.Error) -> Failure { Failure { exit_code: bad_path, message: "{error}" } }
+
+fn Failure.of_damage(file: cli.File, damage: Damage) -> Failure {
+  Failure { exit_code: bad_notebook, message: "{file}: {damage}" }
+}
+
 fn Failure.report(self) -> u8 { io.report(@exit_code, "inkread: {@message}") }
 
-fn read_page(file: cli.File) -> Page {
-  bytes = io.read(file.path()) catch e { fail Failure.of_io(e) }
-  reading = page.read(bytes) catch damage {
-    fail Failure { exit_code: bad_notebook, message: "{file}: {damage}" }
-  }
+fn read_bytes(file: cli.File) -> List<u8> {
+  io.read(file.path()) catch e { fail Failure.of_io(e) }
+}
 
+fn warn_if_cut_short(file: cli.File, reading: Reading) {
   if reading.is_cut_short {
     Log.line("inkread: {file}: cut short, so this is the page as of its last complete action")
   }
+}
 
+fn read_page(file: cli.File) -> Page {
+  bytes = read_bytes(file)
+  reading = page.read(bytes) catch damage { fail Failure.of_damage(file, damage) }
+  warn_if_cut_short(file, reading)
   reading.page
 }
 
@@ -49,11 +66,44 @@ fn write(bytes: [u8], out: cli.File?, source: cli.File) {
   }
 }
 
+fn check_same(file: cli.File, new: Reading?, older: Reading?) {
+  if compare.first_difference(new, older) is some(difference) {
+    how = system.unquoted_line(difference.describe())
+    fail Failure { exit_code: mismatch, message: "{file}: the readers differ: {how}" }
+  }
+}
+
+fn compare_file(file: cli.File) {
+  bytes = read_bytes(file)
+  older = Old.read(bytes)
+  reading = page.read(bytes) catch damage {
+    check_same(file, none, older)
+    fail Failure.of_damage(file, damage)
+  }
+
+  check_same(file, reading, older)
+  warn_if_cut_short(file, reading)
+  line: LogLine =
+    "{file}: both readers find the same {system.unquoted_line(reading.page.summary())}"
+  Console.print(line.text())
+}
+
+// Goes on past a file that fails, and returns the highest exit code.
+fn compare_files(files: [cli.File]) -> u8 {
+  var exit_code: u8 = 0
+  for file in files {
+    compare_file(file) catch failure { exit_code = max(exit_code, failure.report()) }
+  }
+
+  exit_code
+}
+
 fn main() -> u8 {
   command = cli.read<Command>("inkread") catch e { return cli.report(e) }
   {
     match command {
       :export(file, options) => write(svg.drawing(read_page(file)), options.out, file)
+      :compare(files) => return compare_files(files)
     }
   } catch failure {
     return failure.report()

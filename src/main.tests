@@ -2,7 +2,6 @@
 import server/scenarios {
   CommandResult, check_all_or_nothing, read_file, read_file_bytes, run_command, write_file,
 }
-import ./old { Old }
 import ./samples { draw, erase, stroke }
 
 // The pupil erases the middle of a line, across the teacher's dot, and then undoes a dot.
@@ -80,4 +79,36 @@ test "a missing file is reported" with scenarios {
 
 test "whatever fails, an export is whole or absent" with scenarios {
   with_tool(() => check_all_or_nothing("export in -o a.svg"))
+}
+
+const in_matches = "in: both readers find the same 5 points in 3 strokes\n"
+
+test "compare reports on every file, even after one that fails" with scenarios {
+  with_tool(() => {
+    expect run_command("compare in") == CommandResult { stdout: in_matches }
+    expect run_command("compare bad cut in") == CommandResult {
+      exit_code: 1,
+      stdout: "cut: both readers find the same 6 points in 4 strokes\n" + in_matches,
+      stderr: bad_message + cut_warning,
+    }
+
+    expect run_command("compare x bad").exit_code == 2
+    expect run_command("compare").exit_code == 2
+  })
+}
+
+test "compare fails if the old reader finds something else" with scenarios {
+  with_tool(() => {
+    Old.read.answer_next(Reading { page: Page { ..finished(), teacher: [] }, is_cut_short: false })
+    expect run_command("compare in") == CommandResult {
+      exit_code: 3,
+      stderr: "inkread: in: the readers differ: the teacher has 1 stroke, but the old reader finds 0\n",
+    }
+
+    Old.read.answer_next(Reading { page: finished(), is_cut_short: false })
+    expect run_command("compare bad") == CommandResult {
+      exit_code: 3,
+      stderr: "inkread: bad: the readers differ: only the new reader finds it damaged\n",
+    }
+  })
 }

@@ -13,6 +13,12 @@ pub fn Page.strokes(self, layer: Layer) -> [Stroke] {
   }
 }
 
+pub fn Page.summary(self) -> Text {
+  strokes = @pupil.size + @teacher.size
+  points = @pupil.sum(stroke => stroke.points.size) + @teacher.sum(stroke => stroke.points.size)
+  "{points.with_noun("point", "points")} in {strokes.with_noun("stroke", "strokes")}"
+}
+
 // What a reader makes of a file that isn't damaged.
 pub data Reading { page: Page, is_cut_short: Bool }
 

@@ -26,6 +26,9 @@ expect_exit 0 "$PROGRAM" export sums.ink --out sums.svg
 test "$(grep -c '#000000' sums.svg)" = 0
 test "$(grep -c '#d62828' sums.svg)" = 3
 
+expect_exit 0 "$PROGRAM" compare sums.ink
+expect_text out 'sums.ink: both readers find the same'
+
 # No other name for the input lets it be overwritten.
 ln -s sums.ink soft.ink
 ln sums.ink hard.ink
