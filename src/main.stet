@@ -2,6 +2,7 @@
 import cli
 import io
 import system
+import ./clean
 import ./compare
 import ./format { Damage }
 import ./old { Old }
@@ -12,6 +13,7 @@ import ./svg
 type Command =
   | export(file: cli.File, Export)  // draw the ink that's left on the page, as SVG
   | compare(files: Files)           // check that the old reader finds the same points
+  | clean(file: cli.File, Clean)    // save a notebook file that has only the ink that's left
 
 type Files = List<cli.File> where it.size > 0
 
@@ -19,8 +21,13 @@ data Export {
   out: cli.File?,  // save the drawing here, instead of printing it
 }
 
+data Clean {
+  out: cli.File,  // save the copy here
+}
+
 Command is cli.Cli
 Export is cli.Cli { out as "-o --out SVG" }
+Clean is cli.Cli { out as "-o --out COPY" }
 
 type Failure { exit_code: u8, message: LogLine }
 
@@ -98,12 +105,23 @@ fn compare_files(files: [cli.File]) -> u8 {
   exit_code
 }
 
+fn clean_copy(file: cli.File) -> List<u8> {
+  original = read_page(file)
+  clean.record(original) catch _ {
+    fail Failure {
+      exit_code: mismatch,
+      message: "{file}: its copy reads back wrong, so it isn't saved",
+    }
+  }
+}
+
 fn main() -> u8 {
   command = cli.read<Command>("inkread") catch e { return cli.report(e) }
   {
     match command {
       :export(file, options) => write(svg.drawing(read_page(file)), options.out, file)
       :compare(files) => return compare_files(files)
+      :clean(file, options) => write(clean_copy(file), options.out, file)
     }
   } catch failure {
     return failure.report()

@@ -1,6 +1,7 @@
 // These tests run the real main on a simulated machine.
 import server/scenarios {
-  CommandResult, check_all_or_nothing, read_file, read_file_bytes, run_command, write_file,
+  CommandResult, check_all_or_nothing, check_concurrent, read_file, read_file_bytes, run_command,
+  write_file,
 }
 import ./samples { draw, erase, stroke }
 
@@ -55,16 +56,18 @@ test "a file that's cut short is exported as of its last complete action" with s
   })
 }
 
-test "a damaged file isn't exported" with scenarios {
+test "a damaged file isn't exported or copied" with scenarios {
+  command = each("export", "clean")
   with_tool(() => {
-    expect run_command("export bad -o a.svg") == CommandResult { exit_code: 1, stderr: bad_message }
-    expect read_file("a.svg") is none
+    expect run_command("{command} bad -o a") == CommandResult { exit_code: 1, stderr: bad_message }
+    expect read_file_bytes("a") is none
   })
 }
 
 test "the file being read is never overwritten" with scenarios {
+  command = each("export", "clean")
   with_tool(() => {
-    expect run_command("export in -o ./in")
+    expect run_command("{command} in -o ./in")
       == CommandResult { exit_code: 2, stderr: "inkread: ./in: that's the file being read\n" }
     expect read_file_bytes("in") == homework()
   })
@@ -111,4 +114,44 @@ test "compare fails if the old reader finds something else" with scenarios {
       stderr: "inkread: bad: the readers differ: only the new reader finds it damaged\n",
     }
   })
+}
+
+test "a clean copy exports as its original does" with scenarios {
+  with_tool(() => {
+    expect run_command("clean in --out a") == CommandResult {}
+    expect run_command("export a") == CommandResult { stdout: svg.drawing(finished()) }
+    expect run_command("clean cut --out b") == CommandResult { stderr: cut_warning }
+    expect run_command("export b") == CommandResult { stdout: run_command("export cut").stdout }
+  })
+}
+
+test "a copy that reads back wrong isn't saved" with scenarios {
+  with_tool(() => {
+    Old.record.answer_next(homework())
+    expect run_command("clean in --out a") == CommandResult {
+      exit_code: 3,
+      stderr: "inkread: in: its copy reads back wrong, so it isn't saved\n",
+    }
+
+    expect read_file_bytes("a") is none
+  })
+}
+
+test "whatever fails, a clean copy is whole or absent" with scenarios {
+  with_tool(() => check_all_or_nothing("clean in -o a"))
+}
+
+// Commands that may run at the same time on the same files.
+table Concurrent | arguments: Str {
+  clean_whole    | "clean in -o a"
+  clean_cut      | "clean cut -o a"
+  export_over    | "export in -o a"
+  export_copy    | "export a"
+}
+
+test "two commands at once act as if one ran after the other" (
+  first: Concurrent,
+  second: Concurrent,
+) with scenarios {
+  with_tool(() => check_concurrent(first.arguments, second.arguments))
 }

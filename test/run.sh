@@ -29,6 +29,10 @@ test "$(grep -c '#d62828' sums.svg)" = 3
 expect_exit 0 "$PROGRAM" compare sums.ink
 expect_text out 'sums.ink: both readers find the same'
 
+expect_exit 0 "$PROGRAM" clean sums.ink --out copy.ink
+expect_exit 0 "$PROGRAM" export copy.ink
+cmp out sums.svg
+
 # No other name for the input lets it be overwritten.
 ln -s sums.ink soft.ink
 ln sums.ink hard.ink
