@@ -42,9 +42,12 @@ pub fn span(a: Point, b: Point) -> Area {
 // The smallest area that has all the points.
 pub fn bounds(points: [Point]) -> Area {
   require points.size > 0
+  claim every point in points { has_point(result, point) }
 
   var area = span(points[0], points[0])
-  for point in points {
+  for at, point in points {
+    invariant every earlier in points[..at] { has_point(area, earlier) }
+
     area = Area { low: span(area.low, point).low, high: span(area.high, point).high }
   }
 

@@ -42,3 +42,9 @@ pub fn Drag.on_page(area: Area, to: Point) -> Drag? {
 pub type Layer = pupil | teacher
 pub type Change = draw(Stroke) | erase(Rub) | move(Drag)
 pub type Action = change(Layer, Change) | undo(Layer)
+
+pub spec fn Action.layer(self) -> Layer {
+  match self {
+    :change(layer, _) | :undo(layer) => layer
+  }
+}

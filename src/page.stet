@@ -1,4 +1,6 @@
 // Replays a history, to find the ink that was left on the page.
+part proofs/page
+
 import ./eraser { Eraser }
 import ./format
 import ./geometry
@@ -34,8 +36,12 @@ pub fn replay(actions: [Action]) -> Page {
 // The layer's changes that weren't undone. The others are never played, so nothing has to be put
 // back.
 fn standing(actions: [Action], layer: Layer) -> List<Change> {
+  claim result == not_undone(actions, layer)
+
   var changes = List<Change>()
-  for action in actions {
+  for at, action in actions {
+    invariant changes == not_undone(actions[..at], layer)
+
     match action {
       :change(whose, change) => if whose == layer { changes.push(change) }
       :undo(whose) => if whose == layer { _ = changes.pop() }
@@ -45,8 +51,19 @@ fn standing(actions: [Action], layer: Layer) -> List<Change> {
   changes
 }
 
+spec fn not_undone(actions: [Action], layer: Layer) -> [Change] {
+  last = actions.last() else return []
+  before = not_undone(actions[..actions.size - 1], layer)
+  if last.layer() != layer { return before }
+  match last {
+    :change(_, change) => before + [change]
+    :undo(_) => before[..max(before.size - 1, 0)]
+  }
+}
+
 // A stroke with its bounds, which let most rubs and drags pass it by without reading its points.
 type Piece { stroke: Stroke, bounds: Area }
+  claim every point in @stroke.points { geometry.has_point(@bounds, point) }
 
 fn Piece.new(take stroke: Stroke) -> Piece {
   Piece { bounds: geometry.bounds(stroke.points), stroke }
