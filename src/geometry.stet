@@ -1,5 +1,7 @@
 // Distances on the page. They're all worked out in whole numbers, so that there's no rounding for
 // this reader and the old one to disagree about.
+part proofs/geometry
+
 import ./ink { Area, Point }
 
 pub type Reach = Int where 0 <= it <= 510
