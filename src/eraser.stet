@@ -1,54 +1,113 @@
 // Splits strokes where an eraser touched them.
-import ./geometry { Reach, are_apart, is_near_line }
-import ./ink { Area, EraserRadius, Pen, Point, Rub, Stroke }
+part proofs/eraser
+
+import ./geometry { Reach, are_apart, has_point, is_near_line }
+import ./ink { Area, Pen, Point, Rub, Stroke }
+
+// For claims, ink is a list of marks. Each is a line between two neighbouring points of a stroke,
+// or one of its points, as a line from there to itself.
+pub data Mark { pen: Pen, from: Point, to: Point }
+
+pub spec fn marks(pen: Pen, points: [Point]) -> [Mark] {
+  to = points.last() else return []
+  earlier = points[..points.size - 1]
+  from = earlier.last() else return [Mark { pen, from: to, to }]
+  marks(pen, earlier) + [Mark { pen, from, to }, Mark { pen, from: to, to }]
+}
+
+pub spec fn is_touched(mark: Mark, rub: Rub) -> Bool {
+  any centre in rub.centres {
+    is_near_line(centre, mark.from, mark.to, rub.radius + mark.pen.radius)
+  }
+}
+
+pub spec fn untouched(all: [Mark], rub: Rub) -> [Mark] {
+  all.filter(mark => not is_touched(mark, rub))
+}
 
 // A rub's centres are kept in short runs, so that one test of a run's bounds can rule out all of
 // them. A child who wipes the whole page makes tens of thousands.
 const run_size = 32
 
 type Run { centres: List<Point>, bounds: Area }
-pub type Eraser { radius: EraserRadius, runs: List<Run> }
+  claim every centre in @centres { has_point(@bounds, centre) }
+
+pub type Eraser { pub readonly rub: Rub, runs: List<Run> }
+  claim @runs.flat_map(run => run.centres) == @rub.centres
 
 pub fn Eraser.new(rub: Rub) -> Eraser {
-  var runs = List<Run>()
-  for centres in rub.centres.chunks(run_size) {
+  claim result.rub == rub
+
+  var runs = List<Run>(), start = 0
+  while start < rub.centres.size {
+    invariant 0 <= start <= rub.centres.size
+    invariant runs.flat_map(run => run.centres) == rub.centres[..start]
+
+    centres = rub.centres[start..].first_items(run_size)
     runs.push(Run { centres, bounds: geometry.bounds(centres) })
+    start += centres.size
   }
 
-  Eraser { radius: rub.radius, runs }
+  Eraser { rub, runs }
 }
 
-// The ink spreads from a stroke's line by the pen's radius, and touching any of it counts.
-fn Eraser.reach(self, pen: Pen) -> Reach { @radius + pen.radius }
+// Returns the pieces of the stroke that are left, in order. Returns none if the eraser came nowhere
+// near it, so that the caller can keep the stroke without copying it.
+pub fn Eraser.split(self, stroke: Stroke, bounds: Area) -> List<Stroke>? {
+  proved require every point in stroke.points { has_point(bounds, point) }
+  spec before = marks(stroke.pen, stroke.points)
+  claim untouched(before, @rub) == if result is some(left) { marks_of(left) } else { before }
 
-// Returns the part of this eraser that may touch a stroke with these bounds, if there's any.
-pub fn Eraser.near(self, bounds: Area, pen: Pen) -> Eraser? {
-  runs = @runs.filter(run => not are_apart(run.bounds, bounds, @reach(pen)))
-  if runs.is_empty() { none } else { Eraser { radius: @radius, runs } }
-}
-
-fn Eraser.touches(self, pen: Pen, a: Point, b: Point) -> Bool {
-  reach = @reach(pen)
-  line = geometry.span(a, b)
-  @runs.any(
-    run => not are_apart(run.bounds, line, reach)
-      and run.centres.any(centre => is_near_line(centre, a, b, reach))
-  )
-}
-
-// Returns the pieces of the stroke that are left, in order.
-pub fn Eraser.split(self, stroke: Stroke) -> List<Stroke> {
+  // The ink spreads from a stroke's line by the pen's radius, and touching any of it counts.
   pen = stroke.pen
+  reach = @rub.radius + pen.radius
+  runs = @runs.filter(run => not are_apart(run.bounds, bounds, reach))
+  if runs.is_empty() {
+    proof far_stroke_is_untouched(self, pen, stroke.points, bounds)
+    return none
+  }
+
   var pieces = List<Stroke>(), points = List<Point>()
-  for point in stroke.points {
-    if points.last() is some(previous) and @touches(pen, previous, point) {
+  for at, point in stroke.points {
+    invariant marks_of(pieces) + marks(pen, points)
+      == untouched(marks(pen, stroke.points[..at]), @rub)
+    invariant if points.size > 0 { at > 0 and points.last() == stroke.points[at - 1] }
+    invariant if points.size == 0 and at > 0 {
+      is_touched(Mark { pen, from: stroke.points[at - 1], to: stroke.points[at - 1] }, @rub)
+    }
+
+    proof near_runs_are_enough(self, runs, bounds, Mark { pen, from: point, to: point })
+    proof near_runs_are_enough(self, runs, bounds, Mark {
+      pen,
+      from: stroke.points[max(at - 1, 0)],
+      to: point,
+    })
+
+    proof untouched_line_has_untouched_ends(@rub, pen, stroke.points[max(at - 1, 0)], point)
+
+    if points.last() is some(previous) and touches(runs, reach, previous, point) {
       pieces.push(Stroke { pen, points: replace(edit points, []) })
     }
 
     // If the line that leads to a point is clear, so is the point.
-    if not points.is_empty() or not @touches(pen, point, point) { points.push(point) }
+    if not points.is_empty() or not touches(runs, reach, point, point) { points.push(point) }
   }
 
   if not points.is_empty() { pieces.push(Stroke { pen, points }) }
   pieces
+}
+
+pub spec fn marks_of(strokes: [Stroke]) -> [Mark] {
+  strokes.flat_map(stroke => marks(stroke.pen, stroke.points))
+}
+
+fn touches(runs: [Run], reach: Reach, a: Point, b: Point) -> Bool {
+  claim result == any_is_near(runs, reach, a, b)
+
+  line = geometry.span(a, b)
+  proof apart_runs_miss(runs, reach, a, b, line)
+  runs.any(run => {
+    not are_apart(run.bounds, line, reach)
+      and run.centres.any(centre => is_near_line(centre, a, b, reach))
+  })
 }

@@ -3,7 +3,8 @@ import ./samples { stroke, trace }
 
 // The smallest eraser reaches a line of the thinnest pen from 6 away.
 fn erased(original: Stroke, centres: [(X, Y)]) -> List<Stroke> {
-  Eraser(Rub { radius: 5, centres: trace(centres) }).split(original)
+  eraser = Eraser(Rub { radius: 5, centres: trace(centres) })
+  eraser.split(original, geometry.bounds(original.points)) else [original]
 }
 
 fn line() -> Stroke { stroke([(0, 10), (7, 10), (14, 10), (21, 10), (28, 10)]) }
@@ -33,9 +34,7 @@ test "a dot is erased if the eraser just touches its edge" {
 }
 
 test "every centre of a long rub counts" {
-  var centres = List.filled(70, Point { x: 500, y: 500 })
-  centres[each(0..70)] = Point { x: 10, y: 10 }
-  dot = stroke([(10, 10)])
-  near = Eraser(Rub { radius: 5, centres }).near(geometry.bounds(dot.points), dot.pen)
-  expect near is some(eraser) and eraser.split(dot) == []
+  var centres = List.filled<(X, Y)>(70, (500, 500))
+  centres[each(0..70)] = (10, 10)
+  expect erased(stroke([(10, 10)]), centres) == []
 }

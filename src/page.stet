@@ -83,17 +83,39 @@ fn play(take changes: List<Change>) -> List<Stroke> {
 }
 
 fn erased(take pieces: List<Piece>, rub: Rub) -> List<Piece> {
-  eraser = Eraser(rub)
+  // Every point and line that the eraser touched is gone. All the others are left, in order.
+  claim marks_of(result) == eraser.untouched(marks_of(old pieces), rub)
+
+  rubber = Eraser(rub)
   var left = List<Piece>()
-  for piece in take pieces {
-    if eraser.near(piece.bounds, piece.stroke.pen) is some(part) {
-      left.append(part.split(piece.stroke).map(stroke => Piece(stroke)))
+  for at, piece in take pieces {
+    invariant marks_of(left) == eraser.untouched(marks_of((old pieces)[..at]), rub)
+
+    if rubber.split(piece.stroke, piece.bounds) is some(strokes) {
+      left.append(pieces_of(strokes))
     } else {
       left.push(piece)
     }
   }
 
   left
+}
+
+fn pieces_of(take strokes: List<Stroke>) -> List<Piece> {
+  claim marks_of(result) == eraser.marks_of(old strokes)
+
+  var pieces = List<Piece>()
+  for at, stroke in take strokes {
+    invariant marks_of(pieces) == eraser.marks_of((old strokes)[..at])
+
+    pieces.push(Piece(stroke))
+  }
+
+  pieces
+}
+
+spec fn marks_of(pieces: [Piece]) -> [eraser.Mark] {
+  pieces.flat_map(piece => eraser.marks(piece.stroke.pen, piece.stroke.points))
 }
 
 fn Piece.move(edit self, drag: Drag) {

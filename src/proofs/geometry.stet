@@ -136,7 +136,8 @@ proof fn near_on_one_axis(from_a: Int, from_b: Int, reach: Int, k: Int, n: Int, 
 // This is why a point at the end of a clear line needs no test.
 pub proof fn a_missed_line_has_missed_ends(centre: Point, a: Point, b: Point, reach: Reach) {
   require not is_near_line(centre, a, b, reach)
-  claim not is_near_line(centre, b, b, reach)
+  claim not is_near_line(centre, a, a, reach) and not is_near_line(centre, b, b, reach)
 
+  no_spot_of_a_missed_line_is_in_reach(centre, a, b, reach, 0, 1)
   no_spot_of_a_missed_line_is_in_reach(centre, a, b, reach, 1, 1)
 }
