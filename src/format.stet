@@ -1,4 +1,6 @@
 // Unpacks a notebook file into its actions. FORMAT.md describes the bytes.
+part proofs/format
+
 import crc
 import ./ink { Action, Area, Drag, EraserRadius, Layer, Pen, PenRadius, Point, Rub, Stroke, Trace }
 
@@ -27,12 +29,21 @@ type Record { kind: u8, body: [u8] }
 // Returns the actions of the file's complete records. A damaged file gives none at all, because
 // what can't be read may erase or undo what can.
 pub fn read(file: [u8]) -> History {
+  claim succeeds == (has_magic(file) and ending(file, magic.size) != :damaged)
+  claim if succeeds {
+    result.actions == actions_from(file, magic.size)
+      and result.is_cut_short == (ending(file, magic.size) == :cut_short)
+  }
+
   if not magic.starts_with(file.first_items(magic.size)) {
     fail Damage { offset: 0, problem: :not_a_notebook }
   }
 
   var actions = List<Action>(), at = magic.size
   while at < file.size {
+    invariant at >= 0 and ending(file, magic.size) == ending(file, at)
+    invariant actions_from(file, magic.size) == actions + actions_from(file, at)
+
     record = record_at(file, at) else break
     end = at + head_size + record.body.size + crc_size
     if record.kind == 'C' and record.body.is_empty() {
@@ -40,7 +51,8 @@ pub fn read(file: [u8]) -> History {
       return History { actions, is_cut_short: false }
     }
 
-    actions.push(action_of(record) else fail Damage { offset: at, problem: :bad_action })
+    actions.push(action_of(record.kind, record.body)
+      else fail Damage { offset: at, problem: :bad_action })
     at = end
   }
 
@@ -49,6 +61,12 @@ pub fn read(file: [u8]) -> History {
 
 // Returns none if the file ends inside the record.
 fn record_at(file: [u8], at: Size) -> Record? {
+  claim fails == (framing(file, at) == :broken)
+  claim if succeeds { (result is none) == (framing(file, at) == :incomplete) }
+  claim if succeeds and result is some(record) {
+    record.kind == file[at] and record.body == body_at(file, at)
+  }
+
   head = try file.slice(at, at + head_size)
   if (head[0] ^ head[1] ^ head[2] ^ head[3] ^ head[4] ^ head[5]) != 0xff {
     fail Damage { offset: at, problem: :bad_check }
@@ -63,15 +81,15 @@ fn record_at(file: [u8], at: Size) -> Record? {
   Record { kind: head[0], body: file[at + head_size..body_end] }
 }
 
-fn action_of(record: Record) -> Action? {
-  layer: Layer = match try record.body.first() {
+fn action_of(kind: u8, body: [u8]) -> Action? {
+  layer: Layer = match try body.first() {
     0 => :pupil
     1 => :teacher
     else => return none
   }
 
-  fields = record.body[1..]
-  match record.kind {
+  fields = body[1..]
+  match kind {
     'D' => :change(layer, :draw(try stroke_of(fields)))
     'E' => :change(layer, :erase(try rub_of(fields)))
     'M' => :change(layer, :move(try drag_of(fields)))
