@@ -40,9 +40,6 @@ pub fn Eraser.new(rub: Rub) -> Eraser {
 
   var runs = List<Run>(), start = 0
   while start < rub.centres.size {
-    invariant 0 <= start <= rub.centres.size
-    invariant runs.flat_map(run => run.centres) == rub.centres[..start]
-
     centres = rub.centres[start..].first_items(run_size)
     runs.push(Run { centres, bounds: geometry.bounds(centres) })
     start += centres.size

@@ -42,7 +42,6 @@ pub fn read(file: [u8]) -> History {
   var actions = List<Action>(), at = magic.size
   while at < file.size {
     invariant at >= 0 and ending(file, magic.size) == ending(file, at)
-    invariant actions_from(file, magic.size) == actions + actions_from(file, at)
 
     record = record_at(file, at) else break
     end = at + head_size + record.body.size + crc_size

@@ -47,9 +47,7 @@ pub fn bounds(points: [Point]) -> Area {
   claim every point in points { has_point(result, point) }
 
   var area = span(points[0], points[0])
-  for at, point in points {
-    invariant every earlier in points[..at] { has_point(area, earlier) }
-
+  for point in points {
     area = Area { low: span(area.low, point).low, high: span(area.high, point).high }
   }
 

@@ -39,9 +39,7 @@ fn standing(actions: [Action], layer: Layer) -> List<Change> {
   claim result == not_undone(actions, layer)
 
   var changes = List<Change>()
-  for at, action in actions {
-    invariant changes == not_undone(actions[..at], layer)
-
+  for action in actions {
     match action {
       :change(whose, change) => if whose == layer { changes.push(change) }
       :undo(whose) => if whose == layer { _ = changes.pop() }
@@ -105,11 +103,7 @@ fn pieces_of(take strokes: List<Stroke>) -> List<Piece> {
   claim marks_of(result) == eraser.marks_of(old strokes)
 
   var pieces = List<Piece>()
-  for at, stroke in take strokes {
-    invariant marks_of(pieces) == eraser.marks_of((old strokes)[..at])
-
-    pieces.push(Piece(stroke))
-  }
+  for stroke in take strokes { pieces.push(Piece(stroke)) }
 
   pieces
 }

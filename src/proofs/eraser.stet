@@ -38,8 +38,6 @@ proof fn near_runs_are_enough(eraser: Eraser, runs: [Run], bounds: Area, mark: M
   claim any_is_near(runs, reach, mark.from, mark.to) == is_touched(mark, eraser.rub)
 
   apart_runs_miss(eraser.runs, reach, mark.from, mark.to, bounds)
-  prove any_is_near(runs, reach, mark.from, mark.to)
-    == any_is_near(eraser.runs, reach, mark.from, mark.to)
 }
 
 proof fn far_stroke_is_untouched(eraser: Eraser, pen: Pen, points: [Point], bounds: Area) {

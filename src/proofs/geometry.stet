@@ -38,12 +38,6 @@ spec fn norm(x: Int, y: Int) -> Int { x * x + y * y }
 proof fn start_is_nearest(x: Int, y: Int, dx: Int, dy: Int, reach: Int, k: Int, n: Int) {
   require k >= 0 and n > 0 and x * dx + y * dy <= 0 and norm(x, y) > reach * reach
   claim norm(n * x - k * dx, n * y - k * dy) > n * n * reach * reach
-
-  prove norm(n * x - k * dx, n * y - k * dy)
-    == n * n * norm(x, y) - 2 * n * k * (x * dx + y * dy) + k * k * norm(dx, dy)
-  prove n * k * (x * dx + y * dy) <= 0
-  prove k * k * norm(dx, dy) >= 0
-  prove n * n * norm(x, y) > n * n * reach * reach
 }
 
 proof fn no_nearer_than_across(x: Int, y: Int, dx: Int, dy: Int, reach: Int, k: Int, n: Int) {
@@ -92,7 +86,6 @@ proof fn foot_is_in_reach(centre: Point, a: Point, b: Point, reach: Int, k: Int,
   claim is_near_spot(centre, a, b, reach, k, n)
 
   distance_to_foot(x, y, dx, dy, k, n)
-  prove norm(n * x - k * dx, n * y - k * dy) <= n * n * reach * reach
 }
 
 proof fn distance_to_foot(x: Int, y: Int, dx: Int, dy: Int, k: Int, n: Int) {

@@ -8,7 +8,7 @@ pub proof fn only_its_owner_changes_a_layer(one: [Action], other: [Action], laye
   claim replay(one).strokes(layer) == replay(other).strokes(layer)
 
   others_are_skipped(one, layer)
-  others_are_skipped(other, layer)
+  others_are_skipped(other, layer)  // Both histories come down to the same list of actions.
 }
 
 spec fn actions_on(actions: [Action], layer: Layer) -> [Action] {
