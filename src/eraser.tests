@@ -38,3 +38,10 @@ test "every centre of a long rub counts" {
   centres[each(0..70)] = (10, 10)
   expect erased(stroke([(10, 10)]), centres) == []
 }
+
+test "the thinnest line can't slip between the discs of the smallest, fastest eraser" {
+  // The centres are as far apart as a file allows, and the line crosses the step between them.
+  at = each(10..=17)
+  across = stroke([(at - 3, at + 3), (at + 3, at - 3)])
+  expect erased(across, [(10, 10), (17, 17)]).all(piece => piece.points.size == 1)
+}
