@@ -2,8 +2,8 @@
 
 ## Open questions
 - **What do the district's real files look like?** SPEC.md gives no format and asks for the old
-  recorder to be written here, so the format is this project's own. No file from a real tablet has
-  been tried.
+  recorder to be written here, so the format in FORMAT.md is this project's own. No file from a real
+  tablet has been tried.
 - **May a teacher erase or move a pupil's ink?** SPEC.md only protects the teacher's marks. Here
   each person's eraser, move and undo work on their own layer alone, so a pupil's work is just as
   safe.
@@ -18,3 +18,14 @@
 5. A file that's cut short gives my page as of its last complete action.
 6. A clean copy holds the ink that was left on my page, and nothing of what I took back.
 7. The file that's being read is never overwritten.
+
+## Other rules
+- FORMAT.md says what each action does, and which files count as cut short or damaged.
+- A line that the eraser touches goes whole, so up to a millimetre of ink beyond the eraser's edge
+  may go with it. A lone point that's left stays, as a dot.
+- A file that's cut short exits with 0. Its page still has any ink that the lost actions took back.
+- The clean copy of a file that's cut short is a whole file, and gives no warning.
+- An undo takes back its owner's latest change, even if the other person has acted since.
+- `--out` replaces any file that's already there, other than the input.
+- `compare` goes on past a file that fails, and exits with the highest code. For a file on which
+  the readers differ, it names only the first difference.
