@@ -41,10 +41,19 @@ pub fn span(a: Point, b: Point) -> Area {
   }
 }
 
+// Whether each of the area's four edges has a point on it.
+pub spec fn is_tight(area: Area, points: [Point]) -> Bool {
+  points.any(point => point.x == area.low.x)
+    and points.any(point => point.y == area.low.y)
+    and points.any(point => point.x == area.high.x)
+    and points.any(point => point.y == area.high.y)
+}
+
 // The smallest area that has all the points.
 pub fn bounds(points: [Point]) -> Area {
   require points.size > 0
   claim every point in points { has_point(result, point) }
+  claim is_tight(result, points)
 
   var area = span(points[0], points[0])
   for point in points {

@@ -62,6 +62,7 @@ spec fn not_undone(actions: [Action], layer: Layer) -> [Change] {
 // A stroke with its bounds, which let most rubs and drags pass it by without reading its points.
 type Piece { stroke: Stroke, bounds: Area }
   claim every point in @stroke.points { geometry.has_point(@bounds, point) }
+  claim geometry.is_tight(@bounds, @stroke.points)
 
 fn Piece.new(take stroke: Stroke) -> Piece {
   Piece { bounds: geometry.bounds(stroke.points), stroke }
@@ -112,7 +113,28 @@ spec fn marks_of(pieces: [Piece]) -> [eraser.Mark] {
   pieces.flat_map(piece => eraser.marks(piece.stroke.pen, piece.stroke.points))
 }
 
+spec fn is_inside(stroke: Stroke, area: Area) -> Bool {
+  every point in stroke.points {
+    area.low.x <= point.x <= area.high.x and area.low.y <= point.y <= area.high.y
+  }
+}
+
+// A drag takes a stroke along if all of it is in the box, and each point keeps its place in the
+// box.
+spec fn moved(stroke: Stroke, drag: Drag) -> Stroke {
+  if not is_inside(stroke, drag.area) { return stroke }
+  points = stroke.points.map(point => Point {
+    x: drag.to.x + (point.x - drag.area.low.x),
+    y: drag.to.y + (point.y - drag.area.low.y),
+  })
+
+  Stroke { pen: stroke.pen, points }
+}
+
 fn Piece.move(edit self, drag: Drag) {
+  claim @stroke == moved(old @stroke, drag)
+  claim never panics  // So no point is ever moved off the page.
+
   area = drag.area
   if not geometry.has_point(area, @bounds.low) or not geometry.has_point(area, @bounds.high) {
     return

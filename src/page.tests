@@ -27,6 +27,23 @@ test "a move takes only whole strokes, and an erased stroke's pieces are whole" 
     == [stroke([(0, 10), (7, 10)]), stroke([(100, 200), (107, 200)])]
 }
 
+test "a move leaves a stroke that's one over any edge of its box" {
+  diamond = draw(:pupil, [(15, 15), (10, 15), (15, 10), (20, 15), (15, 20), (15, 16)])
+  drag = each(
+    move(:pupil, (11, 10), (20, 20), (0, 0)),
+    move(:pupil, (10, 11), (20, 20), (0, 0)),
+    move(:pupil, (10, 10), (19, 20), (2090, 0)),
+    move(:pupil, (10, 10), (20, 19), (0, 2960)),
+  )
+
+  expect replay([diamond, drag]) == replay([diamond])
+}
+
+test "a stroke can be moved from the page's first corner to its last" {
+  expect replay([draw(:pupil, [(0, 0), (7, 7)]), move(:pupil, (0, 0), (7, 7), (2092, 2962))]).pupil
+    == [stroke([(2092, 2962), (2099, 2969)])]
+}
+
 test "undoing an erasure makes the stroke whole again, and undoing once more removes it" {
   expect replay([line(:pupil), erase(:pupil, [(14, 10)]), :undo(:pupil)]) == replay([line(:pupil)])
   expect replay([line(:pupil), erase(:pupil, [(14, 10)]), :undo(:pupil), :undo(:pupil)]).pupil == []
