@@ -25,6 +25,37 @@ pub spec fn untouched(all: [Mark], rub: Rub) -> [Mark] {
   all.filter(mark => not is_touched(mark, rub))
 }
 
+// The strokes that a rub leaves of one. Marks alone can't say this: where a pen rested, a stroke
+// has the same marks whether or not it's split there, and a later move would tell the two apart.
+pub spec fn remains(stroke: Stroke, rub: Rub) -> [Stroke] {
+  remains_before(stroke, rub, stroke.points.size)
+}
+
+spec fn remains_before(stroke: Stroke, rub: Rub, end: Int) -> [Stroke] {
+  require 0 <= end <= stroke.points.size
+  decreases end
+
+  if end == 0 { return [] }
+  last = stroke.points[end - 1]
+  if is_touched(Mark { pen: stroke.pen, from: last, to: last }, rub) {
+    return remains_before(stroke, rub, end - 1)
+  }
+
+  start = piece_start(stroke, rub, end - 1)
+  remains_before(stroke, rub, start)
+    + [Stroke { pen: stroke.pen, points: stroke.points[start..end] }]
+}
+
+// Goes back from a point for as long as the lines are untouched.
+spec fn piece_start(stroke: Stroke, rub: Rub, at: Int) -> Int {
+  require 0 <= at < stroke.points.size
+  claim 0 <= result <= at
+
+  if at == 0 { return 0 }
+  line = Mark { pen: stroke.pen, from: stroke.points[at - 1], to: stroke.points[at] }
+  if is_touched(line, rub) { at } else { piece_start(stroke, rub, at - 1) }
+}
+
 // A rub's centres are kept in short runs, so that one test of a run's bounds can rule out all of
 // them. A child who wipes the whole page makes tens of thousands.
 const run_size = 32
@@ -54,6 +85,7 @@ pub fn Eraser.split(self, stroke: Stroke, bounds: Area) -> List<Stroke>? {
   proved require every point in stroke.points { has_point(bounds, point) }
   spec before = marks(stroke.pen, stroke.points)
   claim untouched(before, @rub) == if result is some(left) { marks_of(left) } else { before }
+  claim remains(stroke, @rub) == if result is some(left) { left } else { [stroke] }
 
   // The ink spreads from a stroke's line by the pen's radius, and touching any of it counts.
   pen = stroke.pen
@@ -61,6 +93,7 @@ pub fn Eraser.split(self, stroke: Stroke, bounds: Area) -> List<Stroke>? {
   runs = @runs.filter(run => not are_apart(run.bounds, bounds, reach))
   if runs.is_empty() {
     proof far_stroke_is_untouched(self, pen, stroke.points, bounds)
+    proof far_stroke_is_whole(self, stroke, bounds, stroke.points.size - 1)
     return none
   }
 
@@ -71,6 +104,16 @@ pub fn Eraser.split(self, stroke: Stroke, bounds: Area) -> List<Stroke>? {
     invariant if points.size > 0 { at > 0 and points.last() == stroke.points[at - 1] }
     invariant if points.size == 0 and at > 0 {
       is_touched(Mark { pen, from: stroke.points[at - 1], to: stroke.points[at - 1] }, @rub)
+    }
+
+    invariant points.size <= at and points == stroke.points[at - points.size..at]
+    invariant pieces == remains_before(stroke, @rub, at - points.size)
+    invariant if points.size > 0 {
+      piece_start(stroke, @rub, at - 1) == at - points.size
+        and not is_touched(
+          Mark { pen, from: stroke.points[at - 1], to: stroke.points[at - 1] },
+          @rub,
+        )
     }
 
     proof near_runs_are_enough(self, runs, bounds, Mark { pen, from: point, to: point })

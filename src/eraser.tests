@@ -26,6 +26,11 @@ test "a line is cut even if the eraser misses both of its ends" {
   expect erased(line(), [(10, 17)]) == [line()]
 }
 
+test "a stroke isn't split where its pen rested" {
+  rested: List<(X, Y)> = [(0, 10), (7, 10), (7, 10), (14, 10)]
+  expect erased(stroke(rested + [(21, 10)]), [(21, 10)]) == [stroke(rested)]
+}
+
 test "a dot is erased if the eraser just touches its edge" {
   dot = stroke([(10, 10)])
   expect erased(dot, [(16, 10)]) == []

@@ -59,6 +59,25 @@ proof fn far_stroke_is_untouched(eraser: Eraser, pen: Pen, points: [Point], boun
   }
 }
 
+proof fn far_stroke_is_whole(eraser: Eraser, stroke: Stroke, bounds: Area, at: Int) {
+  spec pen = stroke.pen
+  spec reach = eraser.rub.radius + pen.radius
+
+  require eraser.runs.filter(run => not are_apart(run.bounds, bounds, reach)) == []
+  require every point in stroke.points { has_point(bounds, point) }
+  require 0 <= at < stroke.points.size
+
+  spec to = stroke.points[at]
+  claim piece_start(stroke, eraser.rub, at) == 0
+  claim not is_touched(Mark { pen, from: to, to }, eraser.rub)
+
+  near_runs_are_enough(eraser, [], bounds, Mark { pen, from: to, to })
+  if at > 0 {
+    near_runs_are_enough(eraser, [], bounds, Mark { pen, from: stroke.points[at - 1], to })
+    far_stroke_is_whole(eraser, stroke, bounds, at - 1)
+  }
+}
+
 proof fn untouched_line_has_untouched_ends(rub: Rub, pen: Pen, from: Point, to: Point) {
   spec reach = rub.radius + pen.radius
   claim if not is_touched(Mark { pen, from, to }, rub) {
