@@ -25,11 +25,20 @@ pub fn Page.summary(self) -> Text {
 pub data Reading { page: Page, is_cut_short: Bool }
 
 pub fn read(file: [u8]) -> Reading {
+  claim succeeds == (format.read(file) succeeds)
+  claim if format.read(file) returns history {
+    succeeds and result.is_cut_short == history.is_cut_short and every layer: Layer {
+      result.page.strokes(layer) == played(not_undone(history.actions, layer))
+    }
+  }
+
   history = format.read(file)
   Reading { page: replay(history.actions), is_cut_short: history.is_cut_short }
 }
 
 pub fn replay(actions: [Action]) -> Page {
+  claim every layer: Layer { result.strokes(layer) == played(not_undone(actions, layer)) }
+
   Page { pupil: play(standing(actions, :pupil)), teacher: play(standing(actions, :teacher)) }
 }
 
@@ -59,6 +68,17 @@ spec fn not_undone(actions: [Action], layer: Layer) -> [Change] {
   }
 }
 
+// The strokes that these changes leave, by FORMAT.md's "What's left on the page".
+spec fn played(changes: [Change]) -> [Stroke] {
+  last = changes.last() else return []
+  before = played(changes[..changes.size - 1])
+  match last {
+    :draw(stroke) => before + [stroke]
+    :erase(rub) => before.flat_map(stroke => eraser.remains(stroke, rub))
+    :move(drag) => before.map(stroke => moved(stroke, drag))
+  }
+}
+
 // A stroke with its bounds, which let most rubs and drags pass it by without reading its points.
 type Piece { stroke: Stroke, bounds: Area }
   claim every point in @stroke.points { geometry.has_point(@bounds, point) }
@@ -69,8 +89,12 @@ fn Piece.new(take stroke: Stroke) -> Piece {
 }
 
 fn play(take changes: List<Change>) -> List<Stroke> {
+  claim result == played(old changes)
+
   var pieces = List<Piece>()
-  for change in take changes {
+  for at, change in take changes {
+    invariant strokes_of(pieces) == played((old changes)[..at])
+
     match take change {
       :draw(stroke) => pieces.push(Piece(stroke))
       :erase(rub) => pieces = erased(pieces, rub)
@@ -84,11 +108,14 @@ fn play(take changes: List<Change>) -> List<Stroke> {
 fn erased(take pieces: List<Piece>, rub: Rub) -> List<Piece> {
   // Every point and line that the eraser touched is gone. All the others are left, in order.
   claim marks_of(result) == eraser.untouched(marks_of(old pieces), rub)
+  claim strokes_of(result) == strokes_of(old pieces).flat_map(stroke => eraser.remains(stroke, rub))
 
   rubber = Eraser(rub)
   var left = List<Piece>()
   for at, piece in take pieces {
     invariant marks_of(left) == eraser.untouched(marks_of((old pieces)[..at]), rub)
+    invariant strokes_of(left)
+      == strokes_of((old pieces)[..at]).flat_map(stroke => eraser.remains(stroke, rub))
 
     if rubber.split(piece.stroke, piece.bounds) is some(strokes) {
       left.append(pieces_of(strokes))
@@ -102,12 +129,15 @@ fn erased(take pieces: List<Piece>, rub: Rub) -> List<Piece> {
 
 fn pieces_of(take strokes: List<Stroke>) -> List<Piece> {
   claim marks_of(result) == eraser.marks_of(old strokes)
+  claim strokes_of(result) == old strokes
 
   var pieces = List<Piece>()
   for stroke in take strokes { pieces.push(Piece(stroke)) }
 
   pieces
 }
+
+spec fn strokes_of(pieces: [Piece]) -> [Stroke] { pieces.map(piece => piece.stroke) }
 
 spec fn marks_of(pieces: [Piece]) -> [eraser.Mark] {
   pieces.flat_map(piece => eraser.marks(piece.stroke.pen, piece.stroke.points))
