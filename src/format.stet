@@ -31,7 +31,7 @@ type Record { kind: u8, body: [u8] }
 pub fn read(file: [u8]) -> History {
   claim succeeds == (has_magic(file) and ending(file, magic.size) != :damaged)
   claim if succeeds {
-    result.actions == actions_from(file, magic.size)
+    result.actions == actions_in(file)
       and result.is_cut_short == (ending(file, magic.size) == :cut_short)
   }
 

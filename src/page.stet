@@ -1,5 +1,5 @@
 // Replays a history, to find the ink that was left on the page.
-part proofs/page
+part proofs/page, proofs/survival
 
 import ./eraser { Eraser }
 import ./format

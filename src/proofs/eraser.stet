@@ -93,3 +93,22 @@ proof fn untouched_line_has_untouched_ends(rub: Rub, pen: Pen, from: Point, to: 
     }
   }
 }
+
+// The two accounts of an erasure, by strokes and by marks, agree.
+pub proof fn the_untouched_marks_remain(stroke: Stroke, rub: Rub) {
+  claim marks_of(remains(stroke, rub)) == untouched(marks(stroke.pen, stroke.points), rub)
+
+  marks_remain_before(stroke, rub, stroke.points.size)
+}
+
+proof fn marks_remain_before(stroke: Stroke, rub: Rub, end: Int) {
+  require 0 <= end <= stroke.points.size
+  claim marks_of(remains_before(stroke, rub, end))
+    == untouched(marks(stroke.pen, stroke.points[..end]), rub)
+
+  if end > 0 {
+    marks_remain_before(stroke, rub, end - 1)
+    (from, to) = (stroke.points[max(end - 2, 0)], stroke.points[end - 1])
+    untouched_line_has_untouched_ends(rub, stroke.pen, from, to)
+  }
+}

@@ -73,6 +73,8 @@ spec fn ending(file: [u8], at: Int) -> Ending {
   }
 }
 
+pub spec fn actions_in(file: [u8]) -> [Action] { actions_from(file, magic.size) }
+
 spec fn actions_from(file: [u8], at: Int) -> [Action] {
   decreases file.size - at
 
