@@ -49,6 +49,14 @@ test "undoing an erasure makes the stroke whole again, and undoing once more rem
   expect replay([line(:pupil), erase(:pupil, [(14, 10)]), :undo(:pupil), :undo(:pupil)]).pupil == []
 }
 
+test "an undo reaches back past the other person's actions, and past what's already undone" {
+  marking = [line(:teacher), draw(:teacher, [(5, 5)]), :undo(:teacher)]
+  second_thought = [draw(:pupil, [(9, 9)]), :undo(:pupil)]
+  erasing = [line(:pupil), erase(:pupil, [(14, 10)])]
+  expect replay(erasing[..] + marking + second_thought + [:undo(:pupil)])
+    == replay([line(:pupil), line(:teacher)])
+}
+
 test "an undo with nothing to undo isn't saved up for later" {
   expect replay([:undo(:pupil), line(:pupil)]) == replay([line(:pupil)])
 }

@@ -21,15 +21,56 @@ proof fn others_are_skipped(actions: [Action], layer: Layer) {
   if actions.size > 0 { others_are_skipped(actions[..actions.size - 1], layer) }
 }
 
-// Taking a change and its undo out of a history, wherever they are, leaves the page as it was.
-pub proof fn an_undone_change_leaves_no_trace(actions: [Action], without: [Action], at: Size) {
-  require at + 2 <= actions.size
-  require actions[at] is :change(layer, _) and actions[at + 1] == :undo(layer)
-  require without == actions[..at] + actions[at + 2..]
+// Taking a change and its undo out of a history leaves the page as it was. Between the two, the
+// other person may do anything, and the owner may make other changes and undo them.
+pub proof fn an_undone_change_leaves_no_trace(
+  actions: [Action],
+  without: [Action],
+  at: Size,
+  undo_at: Size,
+) {
+  require at < undo_at < actions.size
+
+  spec layer = actions[at].layer()
+  spec between = actions[at + 1..undo_at]
+
+  require actions[at] is :change(_, _) and actions[undo_at] == :undo(layer)
+  require surplus(between, layer) == 0
+  require every end in 0..=between.size { surplus(between[..end], layer) >= 0 }
+  require without == actions[..at] + between + actions[undo_at + 1..]
+
   claim replay(actions) == replay(without)
 
-  same_after(actions[..at + 2], actions[..at], actions[at + 2..], :pupil)
-  same_after(actions[..at + 2], actions[..at], actions[at + 2..], :teacher)
+  (before, rest) = (actions[..at], actions[undo_at + 1..])
+  other: Layer = if layer == :pupil { :teacher } else { :pupil }
+  prove actions[..undo_at] == actions[..at + 1] + between
+  earlier_changes_stand(actions[..at + 1], between, layer)
+  earlier_changes_stand(before, between, layer)
+  same_after(actions[..at + 1], before, between, other)
+  same_after(actions[..undo_at + 1], before + between, rest, layer)
+  same_after(actions[..undo_at + 1], before + between, rest, other)
+}
+
+// How many more changes than undos the layer's owner made.
+spec fn surplus(actions: [Action], layer: Layer) -> Int {
+  actions.count(action => action is :change(whose, _) and whose == layer)
+    - actions.count(action => action == :undo(layer))
+}
+
+proof fn earlier_changes_stand(before: [Action], after: [Action], layer: Layer) {
+  require every end in 0..=after.size { surplus(after[..end], layer) >= 0 }
+  claim not_undone(after, layer).size == surplus(after, layer)
+  claim not_undone(before + after, layer) == not_undone(before, layer) + not_undone(after, layer)
+
+  if after.size > 0 {
+    shorter = after[..after.size - 1]
+    prove every end in 0..=shorter.size { surplus(shorter[..end], layer) >= 0 } by {
+      prove shorter[..end] == after[..end]
+    }
+
+    prove surplus(after[..after.size], layer) >= 0
+    earlier_changes_stand(before, shorter, layer)
+  }
 }
 
 proof fn same_after(one: [Action], other: [Action], rest: [Action], layer: Layer) {
