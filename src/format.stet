@@ -1,5 +1,5 @@
 // Unpacks a notebook file into its actions. FORMAT.md describes the bytes.
-part proofs/format
+part proofs/fields, proofs/format
 
 import crc
 import ./ink { Action, Area, Drag, EraserRadius, Layer, Pen, PenRadius, Point, Rub, Stroke, Trace }
@@ -81,6 +81,8 @@ fn record_at(file: [u8], at: Size) -> Record? {
 }
 
 fn action_of(kind: u8, body: [u8]) -> Action? {
+  claim every action: Action { (result == action) == packs_action(kind, body, action) }
+
   layer: Layer = match try body.first() {
     0 => :pupil
     1 => :teacher
@@ -98,30 +100,45 @@ fn action_of(kind: u8, body: [u8]) -> Action? {
 }
 
 fn stroke_of(fields: [u8]) -> Stroke? {
+  claim every stroke: Stroke { (result == stroke) == packs_stroke(fields, stroke) }
+
   [radius, red, green, blue, ..] = fields else return none
   pen = Pen { radius: try PenRadius.of(radius), red, green, blue }
   Stroke { pen, points: try trace_of(fields[4..]) }
 }
 
 fn rub_of(fields: [u8]) -> Rub? {
+  claim every rub: Rub { (result == rub) == packs_rub(fields, rub) }
+
   radius = try EraserRadius.of(try fields.first())
   Rub { radius, centres: try trace_of(fields[1..]) }
 }
 
 fn drag_of(fields: [u8]) -> Drag? {
+  claim every drag: Drag { (result == drag) == packs_drag(fields, drag) }
+
   if fields.size != 12 { return none }
   area = try Area.between(try point_at(fields, 0), try point_at(fields, 4))
   Drag.on_page(area, try point_at(fields, 8))
 }
 
 fn point_at(fields: [u8], at: Size) -> Point? {
+  claim every point: Point { (result == point) == packs_point(fields, at, point) }
+
   Point.on_page(try fields.le16(at), try fields.le16(at + 2))
 }
 
 fn trace_of(path: [u8]) -> Trace? {
+  claim every trace: Trace { (result == trace) == packs_path(path, trace) }
+
   var point = try point_at(path, 0)
   var points: Trace = [point]
-  for step in path[4..] {
+  for at, step in path[4..] {
+    invariant packs_path(path[..4 + at], points) and point == points[at]
+    invariant every trace: Trace {
+      if packs_path(path, trace) { points == trace[..at + 1] }
+    }
+
     dx = Int(step >> 4) - max_step
     dy = Int(step & 15) - max_step
     if dx > max_step or dy > max_step { return none }
