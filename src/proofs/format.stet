@@ -6,7 +6,7 @@ part of format
 pub proof fn a_cut_file_gives_its_complete_actions(file: [u8], size: Size) {
   require size < file.size
   claim if read(file) returns whole {
-    spec complete = records_ending_by(file, magic.size, size)
+    spec complete = complete_records(file, size)
     read(file[..size]) succeeds
       and read(file[..size]).is_cut_short
       and complete <= whole.actions.size
@@ -14,6 +14,11 @@ pub proof fn a_cut_file_gives_its_complete_actions(file: [u8], size: Size) {
   }
 
   if ending(file, magic.size) != :damaged { cut_from(file, magic.size, size) }
+}
+
+// How many of the file's records end within its first `size` bytes.
+pub spec fn complete_records(file: [u8], size: Int) -> Int {
+  records_ending_by(file, magic.size, size)
 }
 
 // Counts records from the one at `at`, by the sizes in their heads.

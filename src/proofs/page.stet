@@ -79,3 +79,18 @@ proof fn same_after(one: [Action], other: [Action], rest: [Action], layer: Layer
 
   if rest.size > 0 { same_after(one, other, rest[..rest.size - 1], layer) }
 }
+
+// Wherever a readable file is cut, it gives the page as of its last complete action.
+pub proof fn a_cut_file_gives_its_page_so_far(file: [u8], size: Size) {
+  require size < file.size
+
+  spec complete = format.complete_records(file, size)
+  claim if format.read(file) returns whole {
+    read(file[..size]) succeeds
+      and read(file[..size]).is_cut_short
+      and complete <= whole.actions.size
+      and read(file[..size]).page == replay(whole.actions[..complete])
+  }
+
+  format.a_cut_file_gives_its_complete_actions(file, size)
+}
