@@ -21,6 +21,18 @@ pub fn Page.summary(self) -> Text {
   "{points.with_noun("point", "points")} in {strokes.with_noun("stroke", "strokes")}"
 }
 
+// A history that only draws this page's strokes.
+pub fn Page.redrawn(self) -> List<Action> {
+  claim replay(result) == self
+  claim every action in result { action is :change(_, :draw(_)) }
+
+  pupil = @pupil.map(stroke => Action.change(:pupil, :draw(stroke)))
+  teacher = @teacher.map(stroke => Action.change(:teacher, :draw(stroke)))
+  proof draws_add_their_strokes([], pupil, :pupil, @pupil)
+  proof draws_add_their_strokes(pupil, teacher, :teacher, @teacher)
+  pupil + teacher
+}
+
 // What a reader makes of a file that isn't damaged.
 pub data Reading { page: Page, is_cut_short: Bool }
 

@@ -94,3 +94,21 @@ pub proof fn a_cut_file_gives_its_page_so_far(file: [u8], size: Size) {
 
   format.a_cut_file_gives_its_complete_actions(file, size)
 }
+
+proof fn draws_add_their_strokes(
+  before: [Action],
+  draws: [Action],
+  whose: Layer,
+  strokes: [Stroke],
+) {
+  require draws.size == strokes.size
+  require every i, stroke in strokes { draws[i] == :change(whose, :draw(stroke)) }
+  claim every layer: Layer {
+    played(not_undone(before + draws, layer))
+      == played(not_undone(before, layer)) + if layer == whose { strokes } else { [] }
+  }
+
+  if draws.size > 0 {
+    draws_add_their_strokes(before, draws[..draws.size - 1], whose, strokes[..strokes.size - 1])
+  }
+}
