@@ -29,6 +29,17 @@ Command is cli.Cli
 Export is cli.Cli { out as "-o --out SVG" }
 Clean is cli.Cli { out as "-o --out COPY" }
 
+// All that's ever saved is the drawing or the clean copy of the page in the file that was read.
+claim never uses files except [files.read, write]
+
+claim before write(bytes, _, source) {
+  any read_page(file) returned found {
+    file.path() == source.path()
+      and (bytes == svg.drawing(found)
+        or any clean.record(original) returned recorded { original == found and bytes == recorded })
+  }
+}
+
 type Failure { exit_code: u8, message: LogLine }
 
 const bad_notebook: u8 = 1
@@ -54,6 +65,12 @@ fn warn_if_cut_short(file: cli.File, reading: Reading) {
 }
 
 fn read_page(file: cli.File) -> Page {
+  claim if succeeds {
+    any io.read(path, _) returned contents {
+      path == file.path() and page.read(contents) returns reading and result == reading.page
+    }
+  }
+
   bytes = read_bytes(file)
   reading = page.read(bytes) catch damage { fail Failure.of_damage(file, damage) }
   warn_if_cut_short(file, reading)
@@ -62,6 +79,11 @@ fn read_page(file: cli.File) -> Page {
 
 // Saves to `out`, or prints if there's none. The source may be the only copy of a pupil's work.
 fn write(bytes: [u8], out: cli.File?, source: cli.File) {
+  claim never uses files except [files.read, io.save_or_print]
+  claim before io.save_or_print(saved, _) {
+    if saved is some(path) { io.is_same_file(path, source.path()) returned false }
+  }
+
   {
     if out is some(target) and io.is_same_file(target.path(), source.path()) {
       fail Failure { exit_code: bad_path, message: "{target}: that's the file being read" }
@@ -81,6 +103,16 @@ fn check_same(file: cli.File, new: Reading?, older: Reading?) {
 }
 
 fn compare_file(file: cli.File) {
+  // A file only passes if both readers find the same in it.
+  claim if succeeds {
+    any io.read(path, _) returned contents {
+      path == file.path()
+        and any Old.read(given) returned found {
+          given == contents and page.read(contents) returns ours and found == ours
+        }
+    }
+  }
+
   bytes = read_bytes(file)
   older = Old.read(bytes)
   reading = page.read(bytes) catch damage {
