@@ -18,7 +18,7 @@ BEGIN {
   seed = 1
   for (n = 1; n <= 20000; n++) {
     layer = below(10) ? "pupil" : "teacher"
-    printf "draw %s %d 1f3a93", layer, 1 + below(5); wander(50)
+    printf "draw %s %d %06x", layer, 1 + below(5), n * 797; wander(50)
     if (n % 10 == 0) { printf "erase %s %d", layer, 5 + below(20); wander(40) }
     if (n % 50 == 0) {
       x = below(1800); y = below(2600)
@@ -32,10 +32,21 @@ BEGIN {
 
 "$PROGRAM" compare large.ink
 
-# The drawing's points are those that the old reader prints, in the same order.
+# The drawing's layers, pens and points are those that the old reader prints, in the same order.
+# Any line of the drawing that isn't known here is passed on, and so makes a difference.
 "$PROGRAM" export large.ink --out large.svg
-./oldink read < large.ink | cut -d ' ' -f 5- | sed -E 's/^([0-9,]+)( \1)+$/\1/' > expected
-sed -nE -e 's/.*points="(.*)".*/\1/p' -e 's/.*cx="(.*)" cy="(.*)".*/\1,\2/p' large.svg > exported
+./oldink read < large.ink | sed -E 's/^([^,]*)( [0-9]+,[0-9]+)\2+$/\1\2/' > expected
+awk -F '"' '
+  NR == 1 || $0 == "</svg>" { next }
+  $0 == "</g>" { layer = ""; next }
+  $1 $3 == "<g id=>" { layer = $2; next }
+  $1 $3 $5 $7 == "<polyline stroke= stroke-width= points=/>" {
+    print "draw", layer, $4 / 2, substr($2, 2), $6; next
+  }
+  $1 $3 $5 $7 $9 == "<circle fill= r= cx= cy=/>" {
+    print "draw", layer, $4, substr($2, 2), $6 "," $8; next
+  }
+  { print }' large.svg > exported
 test "$(wc -w < expected)" -gt 500000
 cmp expected exported
 
