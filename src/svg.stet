@@ -1,25 +1,34 @@
 // Draws a page as SVG. Nothing is painted over or hidden: the drawing has only the page's strokes.
+part proofs/svg
+
 import markup
 import ./ink { Layer, Stroke, page_height, page_width }
 import ./page { Page }
 
 pub fn drawing(page: Page) -> Text {
-  var layers = List<Html>()
-  for layer in Layer.all {
-    shapes = page.strokes(layer).map(stroke => shape(stroke))
-    layers.push("<g id=\"{layer.name}\">\n{shapes}</g>\n")
-  }
+  claim result == drawing_text(page)
 
-  document: Html = """
+  var document = """
     <svg xmlns="http://www.w3.org/2000/svg" width="{page_width / 10}mm" height="{page_height / 10}mm" viewBox="0 0 {page_width} {page_height}" fill="none" stroke-linecap="round" stroke-linejoin="round">
-    {layers}</svg>
 
     """
 
-  document.text()
+  add_group(edit document, :pupil, page.pupil)
+  add_group(edit document, :teacher, page.teacher)
+  document + "</svg>\n"
+}
+
+fn add_group(edit document: Text, layer: Layer, strokes: [Stroke]) {
+  claim document == (old document).bytes + group_text(layer.name, strokes)
+
+  document.add("<g id=\"{layer.name}\">\n")
+  for stroke in strokes { document.add(shape(stroke).text()) }
+  document.add("</g>\n")
 }
 
 fn shape(stroke: Stroke) -> Html {
+  claim result.text() == shape_text(stroke)
+
   pen = stroke.pen
   color = "#{pen.red.hex(2)}{pen.green.hex(2)}{pen.blue.hex(2)}"
 
