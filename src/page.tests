@@ -1,4 +1,5 @@
 import ./model
+import ./old { Old }
 import ./samples { draw, erase, move, stroke }
 
 fn line(layer: Layer) -> Action {
@@ -61,8 +62,45 @@ test "an undo with nothing to undo isn't saved up for later" {
   expect replay([:undo(:pupil), line(:pupil)]) == replay([line(:pupil)])
 }
 
+// The readers share a formula for touching a line, so each has to match the model, which doesn't.
+fn expect_the_models_page(actions: [Action]) {
+  expected = Page {
+    pupil: model.strokes(actions, :pupil),
+    teacher: model.strokes(actions, :teacher),
+  }
+
+  expect replay(actions) == expected
+  expect Old.read(Old.record(actions)) == Reading { page: expected, is_cut_short: false }
+}
+
 test "matches a simple model" (seed: u64, length: u8) {
-  actions = samples.history(seed, length % 64)
-  page = replay(actions)
-  for layer in Layer.all { expect page.strokes(layer) == model.strokes(actions, layer) }
+  expect_the_models_page(samples.history(seed, length % 64))
+}
+
+test "matches the model with pens and erasers of any size" (seed: u64, length: u8) {
+  expect_the_models_page(samples.wide_history(seed, length % 64))
+}
+
+test "matches the model where an eraser grazes a stroke, at every reach" {
+  for reach in 6..=510 {
+    eraser_radius = max(reach / 2, 5)
+    for attempt in 0..10 {
+      seed = u64(10 * reach + attempt)
+      expect_the_models_page(samples.graze(seed, reach - eraser_radius, eraser_radius))
+    }
+  }
+}
+
+test "at every reach, a line is cut from just that far away and no further" {
+  thin = stroke([(1000, 1000), (1006, 1000)])
+  for reach in 6..=510 {
+    radius = max(reach / 2, 5)
+    wide = Stroke { ..thin, pen: ink.Pen { ..thin.pen, radius: reach - radius } }
+    touch = samples.pressed(wide, radius, Point { x: 1003, y: 1000 + reach })
+    miss = samples.pressed(wide, radius, Point { x: 1003, y: 1001 + reach })
+    expect replay(touch).pupil == wide.points.map(point => Stroke { ..wide, points: [point] })
+    expect replay(miss).pupil == [wide]
+    expect_the_models_page(touch)
+    expect_the_models_page(miss)
+  }
 }
