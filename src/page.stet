@@ -37,6 +37,8 @@ pub fn Page.redrawn(self) -> List<Action> {
 pub data Reading { page: Page, is_cut_short: Bool }
 
 pub fn read(file: [u8]) -> Reading {
+  claim never panics
+  claim terminates
   claim succeeds == (format.read(file) succeeds)
   claim if format.read(file) returns history {
     succeeds and result.is_cut_short == history.is_cut_short and every layer: Layer {
