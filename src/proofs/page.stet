@@ -43,7 +43,6 @@ pub proof fn an_undone_change_leaves_no_trace(
 
   (before, rest) = (actions[..at], actions[undo_at + 1..])
   other: Layer = if layer == :pupil { :teacher } else { :pupil }
-  prove actions[..undo_at] == actions[..at + 1] + between
   earlier_changes_stand(actions[..at + 1], between, layer)
   earlier_changes_stand(before, between, layer)
   same_after(actions[..at + 1], before, between, other)
@@ -63,13 +62,7 @@ proof fn earlier_changes_stand(before: [Action], after: [Action], layer: Layer) 
   claim not_undone(before + after, layer) == not_undone(before, layer) + not_undone(after, layer)
 
   if after.size > 0 {
-    shorter = after[..after.size - 1]
-    prove every end in 0..=shorter.size { surplus(shorter[..end], layer) >= 0 } by {
-      prove shorter[..end] == after[..end]
-    }
-
-    prove surplus(after[..after.size], layer) >= 0
-    earlier_changes_stand(before, shorter, layer)
+    earlier_changes_stand(before, after[..after.size - 1], layer)
   }
 }
 

@@ -71,7 +71,6 @@ proof fn shown_is_not_erased(changes: [Change], mark: eraser.Mark) {
 
   if changes.size > 0 {
     shown_is_not_erased(changes[..changes.size - 1], mark)
-    the_past_is_settled(changes, mark)
     last_change(changes, mark)
   }
 }
@@ -85,20 +84,7 @@ proof fn put_is_shown(changes: [Change], at: Int, mark: eraser.Mark) {
 
   if changes.size > 0 {
     put_is_shown(changes[..changes.size - 1], at, mark)
-    the_past_is_settled(changes, mark)
     last_change(changes, mark)
-  }
-}
-
-proof fn the_past_is_settled(changes: [Change], mark: eraser.Mark) {
-  require changes.size > 0
-
-  spec earlier = changes[..changes.size - 1]
-  claim every at in 0..earlier.size {
-    puts(changes, at, mark) == puts(earlier, at, mark)
-      and lifts(changes, at, mark) == lifts(earlier, at, mark)
-  } by {
-    prove earlier[..at] == changes[..at]
   }
 }
 
