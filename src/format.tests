@@ -76,6 +76,27 @@ test "a record that passes its checks but breaks a rule is damage" {
   expect Old.read(file) is none
 }
 
+// The proofs take these limits from the code's own types, so they can't tell if one is wrong.
+test "each of the format's limits is accepted, and one past it is damage" {
+  (kind, at_limit, past_limit) = each(
+    ("D", "000100000000000000", "000000000000000000"),  // The thinnest pen.
+    ("D", "00ff00000033080000", "00ff00000034080000"),  // The widest pen, at the right edge.
+    ("E", "000500000000", "000400000000"),  // The smallest eraser.
+    ("E", "00ff0000990b", "00ff00009a0b"),  // The largest eraser, at the bottom edge.
+    ("M", "00010001000100010000000000", "00010001000000010000000000"),  // The narrowest box.
+    ("M", "00010001000100010000000000", "00010001000100000000000000"),  // The flattest box.
+    // The whole page can't move.
+    ("M", "00000000003308990b00000000", "00000000003308990b01000000"),
+    ("M", "00000000003308990b00000000", "00000000003308990b00000100"),
+  )
+
+  good = concat(["INK1", samples.sealed(kind[0], hex(at_limit))])
+  bad = concat(["INK1", samples.sealed(kind[0], hex(past_limit))])
+  expect read(good).actions.size == 1 and Old.read(good) is not none
+  expect read(bad) fails Damage { offset: 4, problem: :bad_action }
+  expect Old.read(bad) is none
+}
+
 expect read("%PDF") fails Damage { offset: 0, problem: :not_a_notebook }
 expect read("X") fails Damage { offset: 0, problem: :not_a_notebook }
 expect read(concat([one_of_each(), "\0"])) fails Damage { offset: 86, problem: :after_close }
