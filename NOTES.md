@@ -21,8 +21,8 @@
 
 ## Other rules
 - FORMAT.md says what each action does, and which files count as cut short or damaged.
-- A line that the eraser touches goes whole, so up to a millimetre of ink beyond the eraser's edge
-  may go with it. A lone point that's left stays, as a dot.
+- A line that the eraser touches goes whole: up to a millimetre of its length, and the pen's full
+  width, even if only its edge was grazed. A lone point that's left stays, as a dot.
 - A file that's cut short exits with 0. Its page still has any ink that the lost actions took back.
 - The clean copy of a file that's cut short is a whole file, and gives no warning.
 - An undo takes back its owner's latest change, even if the other person has acted since.

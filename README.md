@@ -28,23 +28,49 @@ describes their files. They also build into a small program that records a page 
     /tmp/oldink read < /tmp/sums.ink
 
 ## What's proved
-- Each erasure removes every point and line whose ink the eraser touched, and leaves all the others
-  in order. Touching is proved against the plain distance to every spot along a line.
+From a file to its page:
+- A record gives an action exactly when its body holds that action's bytes, as FORMAT.md lays them
+  out. No file can crash or hang inkread's own reader, given enough memory and time.
+- The page has exactly the strokes that FORMAT.md's rules leave, in order, and split in the right
+  places.
+- Every point and line on the page was drawn or moved there by a change that wasn't undone, and no
+  erasure of its layer that still stands has touched it since. All other such ink is there, unless
+  it was moved again. Touching is proved against the plain distance to every spot along a line.
+- A move takes exactly the strokes that are wholly in its box, and never takes a point off the page.
 - Each layer depends on its owner's actions alone, so nothing that a pupil does changes a teacher's
   marks.
-- A change that's directly followed by its undo leaves the same page as if neither had happened.
-- Wherever a readable file is cut, it's still readable, is known to be cut short, and gives exactly
-  the actions whose records are complete.
-- The comparison finds no difference only when the two readings are equal.
+- A change and its undo leave the same page as if neither had happened. In between, the other person
+  may do anything, and the owner may make other changes and undo them.
+- Wherever a readable file is cut, it's still readable, is known to be cut short, and gives the page
+  as of its last complete action.
 
-## What's only tested, or checked as it runs
-- Unpacking a record's fields, drawing, moving, playing the changes in order, and writing the SVG
-  are only tested. The replay is compared with a slow model on random histories.
-- Nothing is proved about the C code. That both readers agree is tested, on random histories, cut
-  files and forged records. `compare` checks it for your own files.
-- Every clean copy is read back by both readers before it's saved.
-- Tests show that a damaged file is refused, that the input is never overwritten, and that an output
-  is whole or absent after a crash.
+From the page to what's saved:
+- A drawing has one shape for each stroke, with its points and pen, in order and in its own layer's
+  group, and no other ink.
+- Only the drawing or the clean copy of the input's page is handed over to be saved, and only after
+  the system has said that the output isn't the input.
+- `compare` finds no difference exactly when the two readings are equal, and accepts a file only if
+  both readers find the same in its bytes.
 
-A page of a million points and 2,000 erasures exports in under 2 seconds and 70 MB. Comparing it
-takes about 9 seconds, most of them in the old reader.
+## What's checked as it runs
+- Every clean copy is read back by both readers before it's saved. It's proved that a copy which
+  passes has the same page, and no action but draws. That the old recorder's copies do pass is only
+  tested.
+- `compare` checks that the readers agree on your own files.
+
+## What's only tested
+- **The C code.** Nothing is proved about it, so that both readers agree is only tested: on random
+  histories, cut files and forged records. Each is also compared with a slow model, with pens and
+  erasers from the smallest to the largest. The old reader is run under sanitizers on cut and
+  damaged files, and on short, long and invalid bodies that pass their checks.
+- **The format's numbers.** The proofs take these from the code: the page's size, the ranges of the
+  radii, which boxes fit on the page, `INK1`, and the sizes of a record's head and CRC. Tests compare
+  them with the old library and with fixed bytes, and show that a changed byte is found to be damage.
+- **The commands.** That covers choosing the command and its files, passing the finished bytes to
+  the disk or the screen, the messages and exit codes, and that an output is whole or absent after a
+  crash. It also covers knowing the input by another name, such as a link.
+
+No test opens a drawing in an SVG viewer. Tests read its layers, pens and points back from its text.
+
+A page of a million points and 2,000 erasures exports in under 2 seconds and about 70 MB. Comparing
+it takes about 9 seconds, most of them in the old reader.
