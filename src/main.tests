@@ -64,6 +64,23 @@ test "a damaged file isn't exported or copied" with scenarios {
   })
 }
 
+// Swapping two bytes of the erasure's size leaves its head's check right, and puts its end past the
+// file's.
+test "a damaged size doesn't bring erased ink back" with scenarios {
+  command = each("export swapped", "clean swapped -o a", "compare swapped")
+  var swapped = homework()
+  swapped.swap(47, 48)
+  with_tool(() => {
+    write_file("swapped", swapped)
+    expect run_command(command) == CommandResult {
+      exit_code: 1,
+      stderr: "inkread: swapped: damaged at byte 46: the rest isn't the start of a valid record\n",
+    }
+
+    expect read_file_bytes("a") is none
+  })
+}
+
 test "the file being read is never overwritten" with scenarios {
   command = each("export", "clean")
   with_tool(() => {
