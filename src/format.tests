@@ -51,6 +51,41 @@ test "a changed byte is damage, and is never taken for a cut" {
   }
 }
 
+test "bytes that are lost from the middle of a file are never taken for a cut" {
+  whole = one_of_each()
+  starts = [4, 26, 42, 65, 76]
+  for end in 1..whole.size {
+    for start in 0..end {
+      file = concat([whole[..start], whole[end..]])
+      if starts.has(start) and starts.has(end) {
+        // The format has no way to tell that whole records are missing.
+        expect not read(file).is_cut_short
+      } else {
+        expect read(file) fails Damage { .. }
+        expect Old.read(file) is none
+      }
+    }
+  }
+}
+
+test "a head that passes its check can't hide the rest of a closed file" (
+  seed: u64,
+  position: u8,
+  new_kind: u8?,
+  overshoot: u32,
+) {
+  actions = samples.history(seed, 12)
+  whole = Old.record(actions)
+  start = Old.record(actions[..position % 13]).size - 10
+  rest = whole[start + 6..]
+  kind = new_kind.map(choice => "DEMUC?"[choice % 6]) else whole[start]
+  head = samples.head(kind, overshoot.saturating_add(u32(rest.size)))
+
+  file = concat([whole[..start], head, rest])
+  expect read(file) fails Damage { .. }
+  expect Old.read(file) is none
+}
+
 test "a record that passes its checks but breaks a rule is damage" {
   (kind, body) = each(
     ("D", "020100000000000000"),    // There's no layer 2.

@@ -24,11 +24,15 @@ pub fn move(layer: Layer, low: (X, Y), high: (X, Y), to: (X, Y)) -> Action {
   :change(layer, :move(Drag { area: Area { low: points[0], high: points[1] }, to: points[2] }))
 }
 
+// A head whose check is right.
+pub fn head(kind: u8, body_size: u32) -> List<u8> {
+  size = body_size.le_bytes()
+  concat([[kind], size, [0xff ^ kind ^ size[0] ^ size[1] ^ size[2] ^ size[3]]])
+}
+
 // A record whose checks are right, whatever it holds.
 pub fn sealed(kind: u8, body: [u8]) -> List<u8> {
-  var record: List<u8> = [kind]
-  record.put_le32(u32(body.size))
-  record.push(0xff ^ kind ^ record[1] ^ record[2] ^ record[3] ^ record[4])
+  var record = head(kind, u32(body.size))
   record.extend(body)
   record.put_le32(crc.crc32(0, record))
   record

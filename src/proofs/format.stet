@@ -60,12 +60,29 @@ spec fn framing(file: [u8], at: Int) -> Framing {
   }
 }
 
+spec fn is_valid_record(bytes: [u8]) -> Bool {
+  framing(bytes, 0) == :sound
+    and end_of(bytes, 0) == bytes.size
+    and ((bytes[0] == 'C' and body_size(bytes, 0) == 0)
+      or action_of(bytes[0], body_at(bytes, 0)) is not none)
+}
+
+// Whether cutting a valid record could leave these bytes. Nothing else may pass for a cut, since
+// the bytes that are then ignored could hold erasures and undos.
+spec fn starts_a_record(bytes: [u8]) -> Bool {
+  any record: List<u8> { is_valid_record(record) and bytes.is_prefix_of(record) }
+}
+
 type Ending = closed | cut_short | damaged
 
 spec fn ending(file: [u8], at: Int) -> Ending {
   decreases file.size - at
 
-  if framing(file, at) == :incomplete { return :cut_short }
+  if at < 0 or at >= file.size { return :cut_short }
+  if framing(file, at) == :incomplete {
+    return if starts_a_record(file[at..]) { :cut_short } else { :damaged }
+  }
+
   if framing(file, at) == :broken { return :damaged }
   if file[at] == 'C' and body_size(file, at) == 0 {
     return if end_of(file, at) == file.size { :closed } else { :damaged }
@@ -97,7 +114,28 @@ proof fn cut_from(file: [u8], at: Int, size: Int) {
     == actions_from(file, at)[..records_ending_by(file, at, size)]
 
   cut_record(file, at, size)
-  if end_of(file, at) <= size { cut_from(file, end_of(file, at), size) }
+  if end_of(file, at) <= size {
+    cut_from(file, end_of(file, at), size)
+  } else if at < size {
+    cut_leaves_a_start(file, at, size)
+  }
+}
+
+proof fn cut_leaves_a_start(file: [u8], at: Int, size: Int) {
+  require 0 <= at < size < file.size and size < end_of(file, at) and ending(file, at) != :damaged
+  claim starts_a_record(file[..size][at..])
+
+  if framing(file, at) == :sound {
+    record = file[at..end_of(file, at)]
+    prove body_size(record, 0) == body_size(file, at)
+    prove record[0..record.size - crc_size] == file[at..end_of(file, at) - crc_size]
+    prove framing(record, 0) == :sound
+    prove body_at(record, 0) == body_at(file, at)
+    prove is_valid_record(record) and file[..size][at..].is_prefix_of(record)
+  } else {
+    prove starts_a_record(file[at..])
+    prove file[..size][at..].is_prefix_of(file[at..])
+  }
 }
 
 proof fn cut_record(file: [u8], at: Int, size: Int) {
