@@ -13,7 +13,7 @@ A file is the four bytes `INK1`, a record for each action, and a closing record.
 | size | The body |
 | 4 | The CRC-32 (as in zlib) of the body and the six bytes before it |
 
-The head has its own check so that a damaged size isn't mistaken for a file that was cut short.
+The head has its own check, to help tell a damaged size from a file that was cut short.
 
 | Kind | Body, with each field's bytes |
 |-|-|
@@ -46,8 +46,9 @@ layer lies over the pupil's.
   changed nothing. If there's none, it does nothing. There's no redo.
 
 ## Files that aren't whole
-A file that stops before the end of its closing record is *cut short*, and its page is that of its
+A file is *cut short* if more bytes could make it a whole, valid file. Its page is that of its
 complete records. That's a blank page if it stops inside `INK1`, or is empty.
 
 A file is *damaged* if a complete head or record fails its check, if a complete record breaks a rule
-above, or if anything follows the closing record. It has no page.
+above, if it ends in an incomplete record that no more bytes could make valid, or if anything
+follows the closing record. It has no page.

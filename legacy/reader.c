@@ -58,6 +58,59 @@ static int is_action(record r) {
   }
 }
 
+/* Bytes to put in place of those that a cut took from a record's body. If any bytes can make it
+ * valid, one of these can. A box reaches to the page's far corner, but if the cut left half of that
+ * corner's x or y, the other half may have to be one less. */
+typedef struct { uint8_t kind, size, body[MOVE_SIZE]; } filler;
+
+static const filler fillers[] = {
+    {'D', DRAW_PATH_AT + POINT_SIZE, {[RADIUS_AT] = 1}},
+    {'E', ERASE_PATH_AT + POINT_SIZE, {[RADIUS_AT] = INK_MIN_ERASER_RADIUS}},
+    {'M', MOVE_SIZE, {[HIGH_AT] = 51, 8, 153, 11}},
+    {'M', MOVE_SIZE, {[HIGH_AT] = 51, 7, 153, 11}},
+    {'M', MOVE_SIZE, {[HIGH_AT] = 51, 8, 153, 10}},
+    {'U', 1, {0}},
+    {'C', 0, {0}},
+};
+
+/* Tests whether the filler helps to make a valid record of the `count` bytes at `head`. */
+static int fits(filler f, const uint8_t *head, size_t count) {
+  if (head[0] != f.kind) return 0;
+
+  /* A valid path can be made any longer, with steps that stay in place. */
+  int can_grow = f.kind == 'D' || f.kind == 'E';
+  uint8_t size_bytes[4] = {f.size};
+  if (can_grow) memset(size_bytes, 0xff, sizeof size_bytes);
+  for (size_t i = 1; i < count && i <= sizeof size_bytes; i++) size_bytes[i - 1] = head[i];
+  size_t size = get32(size_bytes);
+
+  size_t rest = count > INK_HEAD_SIZE ? count - INK_HEAD_SIZE : 0;
+  record r = {f.kind, head + count - rest, rest < size ? rest : size, 0};
+  if (rest > size) {
+    uint32_t crc = ink_crc32(head, INK_HEAD_SIZE + size);
+    for (size_t i = size; i < rest; i++, crc >>= 8) {
+      if (r.body[i] != (crc & 0xff)) return 0;
+    }
+  }
+
+  if (r.size < f.size) {
+    r.body = memcpy(f.body, r.body, r.size);
+    r.size = f.size;
+  }
+  if (can_grow ? size < r.size : size != r.size) return 0;
+  return r.kind == 'C' ? r.size == 0 : is_action(r);
+}
+
+/* Judges a file that ends after `count` bytes of a record. Damage can leave a record that seems to
+ * run past the file's end too, so it's only a cut if more bytes could make the record valid. */
+static ink_condition judge_unfinished(const uint8_t *head, size_t count) {
+  if (count == 0) return INK_CUT_SHORT;
+  for (size_t i = 0; i < sizeof fillers / sizeof *fillers; i++) {
+    if (fits(fillers[i], head, count)) return INK_CUT_SHORT;
+  }
+  return INK_DAMAGED;
+}
+
 static ink_condition list_records(const uint8_t *bytes, size_t size, records *list) {
   for (size_t i = 0; i < INK_MAGIC_SIZE; i++) {
     if (i == size) return INK_CUT_SHORT;
@@ -66,11 +119,13 @@ static ink_condition list_records(const uint8_t *bytes, size_t size, records *li
 
   for (size_t at = INK_MAGIC_SIZE;;) {
     const uint8_t *head = bytes + at;
-    if (size - at < INK_HEAD_SIZE) return INK_CUT_SHORT;
+    if (size - at < INK_HEAD_SIZE) return judge_unfinished(head, size - at);
     if (head[5] != ink_head_check(head)) return INK_DAMAGED;
 
     record r = {head[0], head + INK_HEAD_SIZE, get32(head + 1), 0};
-    if (size - at - INK_HEAD_SIZE < (uint64_t)r.size + INK_CRC_SIZE) return INK_CUT_SHORT;
+    if (size - at - INK_HEAD_SIZE < (uint64_t)r.size + INK_CRC_SIZE) {
+      return judge_unfinished(head, size - at);
+    }
     if (get32(r.body + r.size) != ink_crc32(head, INK_HEAD_SIZE + r.size)) return INK_DAMAGED;
 
     at += INK_HEAD_SIZE + r.size + INK_CRC_SIZE;

@@ -1,5 +1,5 @@
 // Unpacks a notebook file into its actions. FORMAT.md describes the bytes.
-part proofs/fields, proofs/format
+part proofs/fields, proofs/format, proofs/unfinished
 
 import crc
 import ./ink { Action, Area, Drag, EraserRadius, Layer, Pen, PenRadius, Point, Rub, Stroke, Trace }
@@ -15,6 +15,7 @@ pub table Problem | message: LogLine {
   not_a_notebook  | "it doesn't start as a notebook file does"
   bad_check       | "a record fails its check"
   bad_action      | "a record isn't a valid action"
+  bad_ending      | "the rest isn't the start of a valid record"
   after_close     | "there's more after the closing record"
 }
 
@@ -43,7 +44,11 @@ pub fn read(file: [u8]) -> History {
   while at < file.size {
     invariant at >= 0 and ending(file, magic.size) == ending(file, at)
 
-    record = record_at(file, at) else break
+    record = record_at(file, at) else {
+      if could_be_finished(file[at..]) { break }
+      fail Damage { offset: at, problem: :bad_ending }
+    }
+
     end = at + head_size + record.body.size + crc_size
     if record.kind == 'C' and record.body.is_empty() {
       if end < file.size { fail Damage { offset: end, problem: :after_close } }
@@ -78,6 +83,55 @@ fn record_at(file: [u8], at: Size) -> Record? {
   }
 
   Record { kind: head[0], body: file[at + head_size..body_end] }
+}
+
+// Bytes to put in place of those that a cut took from a record's size and body.
+type Filler { kind: u8, size: [u8; 4], body: List<u8> }
+
+// If any bytes can make a record valid, one of these can. A path gets the most room, and a box
+// reaches to the page's far corner. If the cut left half of that corner's x or y, the other half
+// may have to be one less.
+const fillers: List<Filler> = [
+  Filler { kind: 'D', size: [255; 4], body: [0, 1, 0, 0, 0, 0, 0, 0, 0] },
+  Filler { kind: 'E', size: [255; 4], body: [0, 5, 0, 0, 0, 0] },
+  Filler { kind: 'M', size: [13, 0, 0, 0], body: [0, 0, 0, 0, 0, 51, 8, 153, 11, 0, 0, 0, 0] },
+  Filler { kind: 'M', size: [13, 0, 0, 0], body: [0, 0, 0, 0, 0, 51, 7, 153, 11, 0, 0, 0, 0] },
+  Filler { kind: 'M', size: [13, 0, 0, 0], body: [0, 0, 0, 0, 0, 51, 8, 153, 10, 0, 0, 0, 0] },
+  Filler { kind: 'U', size: [1, 0, 0, 0], body: [0] },
+  Filler { kind: 'C', size: [0, 0, 0, 0], body: [] },
+]
+
+// Whether more bytes could make a valid record of an incomplete one. Damage can leave a record that
+// seems to run past the file's end too, and the head's check doesn't always find it.
+fn could_be_finished(start: [u8]) -> Bool {
+  proved require start.size > 0 and framing(start, 0) == :incomplete
+  claim result == starts_a_record(start)
+
+  proof fillers_decide(start)
+  fillers.any(filler => filler.fits(start))
+}
+
+fn Filler.fits(self, start: [u8]) -> Bool {
+  if start.first() != @kind { return false }
+
+  size = Int(filled(start[1..].first_items(4), @size).load_le32(0))
+  rest = start[min(head_size, start.size)..]
+  if rest.size > size {
+    right_crc = crc.crc32(0, start[..head_size + size]).le_bytes()
+    if not right_crc.starts_with(rest[size..]) { return false }
+  }
+
+  // A valid path can be made any longer, with steps that stay in place.
+  body = filled(rest.first_items(size), @body)
+  (size == body.size or (size > body.size and @kind is 'D' | 'E')) and is_valid_body(@kind, body)
+}
+
+fn filled(present: [u8], filler: [u8]) -> List<u8> {
+  present + filler[min(present.size, filler.size)..]
+}
+
+fn is_valid_body(kind: u8, body: [u8]) -> Bool {
+  if kind == 'C' { body.is_empty() } else { action_of(kind, body) is not none }
 }
 
 fn action_of(kind: u8, body: [u8]) -> Action? {

@@ -51,7 +51,7 @@ test "a changed byte is damage, and is never taken for a cut" {
   }
 }
 
-test "bytes that are lost from the middle of a file are never taken for a cut" {
+test "bytes that are lost before the closing record are never taken for a cut" {
   whole = one_of_each()
   starts = [4, 26, 42, 65, 76]
   for end in 1..whole.size {
@@ -60,6 +60,10 @@ test "bytes that are lost from the middle of a file are never taken for a cut" {
       if starts.has(start) and starts.has(end) {
         // The format has no way to tell that whole records are missing.
         expect not read(file).is_cut_short
+      } else if end > starts[4] and Old.read(file) is some(older) {
+        // With part of the closing record lost too, what's left may be the start of a valid file.
+        expect older.is_cut_short
+        expect read(file) == read(whole[..start])
       } else {
         expect read(file) fails Damage { .. }
         expect Old.read(file) is none

@@ -59,6 +59,30 @@ test "both readers agree on a forged record" (seed: u64, position: u8, new_byte:
   expect Old.read(file) == new_reading(file)
 }
 
+test "both readers agree on an incomplete record, whichever of its bytes is changed" {
+  actions: List<Action> = each(
+    [samples.draw(:pupil, [(2099, 2969), (2092, 2969)])],
+    [samples.erase(:teacher, [(0, 0), (0, 7)])],
+    [samples.move(:pupil, (2050, 2820), (2099, 2969), (0, 0))],
+    [samples.move(:teacher, (0, 0), (2047, 2815), (52, 154))],
+    [:undo(:pupil)],
+    [],
+  )
+
+  whole = Old.record(actions)
+  first_end = if actions.is_empty() { whole.size } else { whole.size - 10 }
+  for at in 4..first_end - 1 {
+    for byte in 0..=255 {
+      var file = copy whole
+      file[at] = u8(byte)
+      if at < 9 { file[9] ^= file[at] ^ whole[at] }  // The head still passes its check.
+      for size in [at + 1, first_end - 1] {
+        expect Old.read(file[..size]) == new_reading(file[..size])
+      }
+    }
+  }
+}
+
 test "both readers agree on a file with any tail" (is_closed: Bool, tail: List<u8>) {
   file = concat([if is_closed { Old.record([]) } else { copy "INK".bytes }, tail])
   expect Old.read(file) == new_reading(file)

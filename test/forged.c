@@ -111,10 +111,23 @@ static void try_record(sample s) {
   expect_condition(&file, is_valid ? INK_WHOLE : INK_DAMAGED, s);
 }
 
+/* For a valid sample that may have been resized, finds how many of its record's first bytes a valid
+ * record could start with. */
+static size_t innocent_bytes(sample s) {
+  if (keeps_rules(s)) return 6 + s.size + 4;
+  if (s.kind == 'M' || s.kind == 'U') return 1;     /* The size's first byte gives it away. */
+  if (s.size < (s.kind == 'D' ? 9u : 6u)) return 4; /* The size's last byte does. */
+  while (!keeps_rules(s)) s.size--;
+  return 6 + s.size;
+}
+
 static void try_each_cut(sample s) {
   notebook file = {4, "INK1"};
   seal(&file, s);
-  while (file.size-- > 0) expect_condition(&file, INK_CUT_SHORT, s);
+  size_t last_cut = 4 + innocent_bytes(s);
+  while (file.size-- > 0) {
+    expect_condition(&file, file.size <= last_cut ? INK_CUT_SHORT : INK_DAMAGED, s);
+  }
 }
 
 /* Tries every value of the kind, and of each byte of the body. */
@@ -127,6 +140,7 @@ static void try_each_change(sample s) {
       forged = s;
       forged.body[at] = (uint8_t)value;
       try_record(forged);
+      if (keeps_rules(forged)) try_each_cut(forged);
     }
   }
 }
