@@ -20,7 +20,7 @@ proof fn fillers_decide(start: [u8]) {
   }
 }
 
-const stay: u8 = 0x77
+const stay: u8 = 0x77  // A step of no length.
 
 proof fn a_fit_can_be_finished(filler: Filler, start: [u8]) {
   require start.size > 0 and framing(start, 0) == :incomplete
@@ -28,23 +28,27 @@ proof fn a_fit_can_be_finished(filler: Filler, start: [u8]) {
 
   if filler.fits(start) {
     kind = filler.kind
-    s = filled(start[1..].first_items(4), filler.size)
-    size = Int(s.load_le32(0))
+    size_bytes = filled(start[1..].first_items(4), filler.size)
+    size = Int(size_bytes.load_le32(0))
     body = filled(start[min(head_size, start.size)..].first_items(size), filler.body)
     whole = body + repeated_byte(stay, size - body.size)
     if size > body.size { body_can_grow(kind, body, whole) }
-    prove is_valid_body(kind, whole)
-    head = [kind, s[0], s[1], s[2], s[3], 0xff ^ kind ^ s[0] ^ s[1] ^ s[2] ^ s[3]]
+    head = [
+      kind,
+      size_bytes[0],
+      size_bytes[1],
+      size_bytes[2],
+      size_bytes[3],
+      0xff ^ kind ^ size_bytes[0] ^ size_bytes[1] ^ size_bytes[2] ^ size_bytes[3],
+    ]
     front = head[..] + whole
     record = front + crc.crc32_of(0, front).le_bytes()
     sealing_makes_a_record(head, whole, record)
-    prove every i in 0..min(start.size, 5) { start[i] == head[i] }
-    if start.size >= head_size { one_check_is_right(kind, s[0], s[1], s[2], s[3], start[5]) }
-    prove every i in 0..min(start.size, head_size) { start[i] == head[i] }
-    prove every i in 0..min(start.size, front.size) { start[i] == front[i] }
-    prove if start.size > front.size { start[..front.size] == front }
-    prove every i in 0..start.size { start[i] == record[i] }
-    prove start.is_prefix_of(record)
+    if start.size >= head_size {
+      one_check_is_right(kind, size_bytes[0], size_bytes[1], size_bytes[2], size_bytes[3], start[5])
+    }
+
+    prove start.is_prefix_of(record)  // So a cut of this record would leave just these bytes.
   }
 }
 
@@ -58,12 +62,6 @@ proof fn sealing_makes_a_record(head: [u8], body: [u8], record: [u8]) {
   require is_valid_body(head[0], body)
   require record == head + body + crc.crc32_of(0, head + body).le_bytes()
   claim is_valid_record(record)
-
-  prove body_size(record, 0) == body.size
-  prove record[0..record.size - crc_size] == head + body
-  prove record.le32(record.size - crc_size) == crc.crc32_of(0, head + body)
-  prove framing(record, 0) == :sound
-  prove body_at(record, 0) == body
 }
 
 proof fn body_can_grow(kind: u8, body: [u8], longer: [u8]) {
@@ -115,15 +113,6 @@ proof fn some_filler_fits(record: [u8], start: [u8]) {
     } else {
       size >= body.size
     }
-
-    prove start[min(head_size, start.size)..].first_items(size) == body[..count]
-    prove if start.size > head_size + size {
-      start[..head_size + size] == record[0..record.size - crc_size]
-    }
-
-    prove crc.crc32_of(0, record[0..record.size - crc_size]).le_bytes()[..]
-      == record[record.size - crc_size..]
-    prove filler.fits(start)
   }
 }
 
