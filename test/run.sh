@@ -33,6 +33,10 @@ expect_exit 0 "$PROGRAM" clean sums.ink --out copy.ink
 expect_exit 0 "$PROGRAM" export copy.ink
 cmp out sums.svg
 
+# A report that's lost is an output that can't be saved.
+expect_exit 2 sh -c '"$PROGRAM" compare sums.ink sums.ink > /dev/full'
+test "$(cat err)" = 'inkread: "standard output": the disk is full'
+
 # No other name for the input lets it be overwritten.
 ln -s sums.ink soft.ink
 ln sums.ink hard.ink
