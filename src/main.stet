@@ -102,7 +102,8 @@ fn check_same(file: cli.File, new: Reading?, older: Reading?) {
   }
 }
 
-fn compare_file(file: cli.File) {
+// Returns the file's line of the report.
+fn compare_file(file: cli.File) -> LogLine {
   // A file only passes if both readers find the same in it.
   claim if succeeds {
     any io.read(path, _) returned contents {
@@ -122,16 +123,21 @@ fn compare_file(file: cli.File) {
 
   check_same(file, reading, older)
   warn_if_cut_short(file, reading)
-  line: LogLine =
-    "{file}: both readers find the same {system.unquoted_line(reading.page.summary())}"
-  Console.print(line.text())
+  "{file}: both readers find the same {system.unquoted_line(reading.page.summary())}"
 }
 
-// Goes on past a file that fails, and returns the highest exit code.
+// Goes on past a file that fails, and returns the highest exit code. Stops if it can't print.
 fn compare_files(files: [cli.File]) -> u8 {
   var exit_code: u8 = 0
   for file in files {
-    compare_file(file) catch failure { exit_code = max(exit_code, failure.report()) }
+    line = compare_file(file) catch failure {
+      exit_code = max(exit_code, failure.report())
+      continue
+    }
+
+    io.with_stdout(add => add(line.text() + "\n")) catch e {
+      return max(exit_code, Failure.of_io(e).report())
+    }
   }
 
   exit_code
