@@ -46,6 +46,15 @@ for name in soft.ink hard.ink; do
 done
 cmp sums.ink "$samples/sums.ink"
 
+# Nor does printing into it.
+for command in 'export sums.ink' 'compare sums.ink' 'compare copy.ink missing.ink sums.ink'; do
+  for redirection in '>> sums.ink' '1<> hard.ink'; do
+    expect_exit 2 sh -c "\"\$PROGRAM\" $command $redirection"
+    expect_text err "that's the file being read"
+    cmp sums.ink "$samples/sums.ink"
+  done
+done
+
 expect_exit 1 "$PROGRAM" export sums.svg
 expect_text err "doesn't start as a notebook file does"
 
