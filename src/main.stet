@@ -40,6 +40,11 @@ claim before write(bytes, _, source) {
   }
 }
 
+// Printing can change a file too, so each function that prints says when it may.
+claim never uses Stdout except [cli.read, cli.report, write, compare_files]
+
+const standard_output: Path = "/dev/stdout"
+
 type Failure { exit_code: u8, message: LogLine }
 
 const bad_notebook: u8 = 1
@@ -80,8 +85,13 @@ fn read_page(file: cli.File) -> Page {
 // Saves to `out`, or prints if there's none. The source may be the only copy of a pupil's work.
 fn write(bytes: [u8], out: cli.File?, source: cli.File) {
   claim never uses files except [files.read, io.save_or_print]
+  claim never uses Stdout except [io.save_or_print]
   claim before io.save_or_print(saved, _) {
-    if saved is some(path) { io.is_same_file(path, source.path()) returned false }
+    if saved is some(path) {
+      io.is_same_file(path, source.path()) returned false
+    } else {
+      io.is_same_file(standard_output, source.path()) called and io.is_same_file never returned true
+    }
   }
 
   {
@@ -128,6 +138,12 @@ fn compare_file(file: cli.File) -> LogLine {
 
 // Goes on past a file that fails, and returns the highest exit code. Stops if it can't print.
 fn compare_files(files: [cli.File]) -> u8 {
+  claim never uses Stdout except [io.with_stdout]
+  claim before io.with_stdout(_) {
+    io.is_same_file never returned true
+      and every file in files { io.is_same_file(standard_output, file.path()) called }
+  }
+
   var exit_code: u8 = 0
   for file in files {
     line = compare_file(file) catch failure {
