@@ -82,6 +82,15 @@ fn read_page(file: cli.File) -> Page {
   reading.page
 }
 
+// The shell may have sent standard output to the file. If the system can't tell, printing goes
+// ahead, and any trouble with the file itself is reported when it's read.
+fn check_not_printing_to(file: cli.File) {
+  is_same = io.is_same_file(standard_output, file.path()) catch _ { false }
+  if is_same {
+    fail Failure { exit_code: bad_path, message: "standard output: that's the file being read" }
+  }
+}
+
 // Saves to `out`, or prints if there's none. The source may be the only copy of a pupil's work.
 fn write(bytes: [u8], out: cli.File?, source: cli.File) {
   claim never uses files except [files.read, io.save_or_print]
@@ -93,6 +102,8 @@ fn write(bytes: [u8], out: cli.File?, source: cli.File) {
       io.is_same_file(standard_output, source.path()) called and io.is_same_file never returned true
     }
   }
+
+  if out is none { check_not_printing_to(source) }
 
   {
     if out is some(target) and io.is_same_file(target.path(), source.path()) {
@@ -143,6 +154,8 @@ fn compare_files(files: [cli.File]) -> u8 {
     io.is_same_file never returned true
       and every file in files { io.is_same_file(standard_output, file.path()) called }
   }
+
+  for file in files { check_not_printing_to(file) }
 
   var exit_code: u8 = 0
   for file in files {
