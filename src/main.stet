@@ -103,6 +103,10 @@ fn write(bytes: [u8], out: cli.File?, source: cli.File) {
     }
   }
 
+  // It writes only where it was asked to, and fails if that does.
+  claim if succeeds { io.save_or_print returned _ }
+  claim before io.save_or_print(saved, _) { saved == out?.path() }
+
   if out is none { check_not_printing_to(source) }
 
   {
@@ -153,6 +157,11 @@ fn compare_files(files: [cli.File]) -> u8 {
   claim before io.with_stdout(_) {
     io.is_same_file never returned true
       and every file in files { io.is_same_file(standard_output, file.path()) called }
+  }
+
+  // It only gives 0 if every file passed, and none of the report was lost.
+  claim if succeeds and result == 0 {
+    io.with_stdout never failed and every file in files { compare_file(file) returned _ }
   }
 
   for file in files { check_not_printing_to(file) }
