@@ -8,7 +8,15 @@
   each person's eraser, move and undo work on their own layer alone, so a pupil's work is just as
   safe.
 - **Should a damaged file yield a page, as one that's cut short does?** Here it's refused, since the
-  part that can't be read may erase or undo some of the ink before it.
+  part that can't be read may erase or undo some of the ink before it. That includes a file whose
+  end is all zeros, as a power cut can leave. It could count as cut short instead.
+- **Could whole records be lost from the middle of a file?** Nothing in the format links one record
+  to the next, so such a file reads as whole, with any ink that the lost records took back. To
+  notice that, the closing record would need a check of the whole file.
+- **Should `--out` refuse to replace another notebook?** Here it replaces any file but the input,
+  so `export --out a.ink b.ink` destroys a.ink.
+- **Should `clean` copy a file that's cut short?** Here it warns and exits with 0. The copy is a
+  whole file, which gives no warning, though it has any ink that the lost actions took back.
 
 ## Rules that must always hold
 1. Ink that I erased never appears in an export, and erasing takes only what the eraser touched.
@@ -24,8 +32,8 @@
 - A line that the eraser touches goes whole: up to a millimetre of its length, and the pen's full
   width, even if only its edge was grazed. A lone point that's left stays, as a dot.
 - A file that's cut short exits with 0. Its page still has any ink that the lost actions took back.
-- The clean copy of a file that's cut short is a whole file, and gives no warning.
 - An undo takes back its owner's latest change, even if the other person has acted since.
-- `--out` replaces any file that's already there, other than the input.
+- A command that would print into one of its inputs exits with 2. That can't save a file from the
+  shell's `>`, which empties it before inkread starts.
 - `compare` goes on past a file that fails, and exits with the highest code. For a file on which
-  the readers differ, it names only the first difference.
+  the readers differ, it names only the first difference. It stops if its report can't be written.

@@ -17,7 +17,8 @@ Building it needs a C compiler. Ship the whole of out/.
 
 A file that's cut short gives the page as of its last complete action, with a warning. The exit code
 is 1 for a damaged file, 2 for a wrong argument or a file that can't be read or saved, and 3 if the
-readers differ or a clean copy reads back wrong.
+readers differ or a clean copy reads back wrong. If the old library runs out of memory, the command
+stops with 101, and saves nothing.
 
 ## The old library
 legacy/ has the notebook's C recorder and page reader, which inkread calls in a sandbox. FORMAT.md
@@ -43,14 +44,18 @@ From a file to its page:
   may do anything, and the owner may make other changes and undo them.
 - Wherever a readable file is cut, it's still readable, is known to be cut short, and gives the page
   as of its last complete action.
+- A file that ends inside a record is only taken to be cut short if more bytes could make that
+  record valid. Otherwise it's refused as damaged.
 
 From the page to what's saved:
 - A drawing has one shape for each stroke, with its points and pen, in order and in its own layer's
   group, and no other ink.
 - Only the drawing or the clean copy of the input's page is handed over to be saved, and only after
-  the system has said that the output isn't the input.
+  the system has said that `--out` isn't the input.
+- Before a drawing or a report is printed, the system is asked whether standard output is an input.
+  Nothing is printed if it says so.
 - `compare` finds no difference exactly when the two readings are equal, and accepts a file only if
-  both readers find the same in its bytes.
+  both readers find the same in its bytes. It only passes a list of files if it accepted them all.
 
 ## What's checked as it runs
 - Every clean copy is read back by both readers before it's saved. It's proved that a copy which
@@ -60,9 +65,9 @@ From the page to what's saved:
 
 ## What's only tested
 - **The C code.** Nothing is proved about it, so that both readers agree is only tested: on random
-  histories, cut files and forged records. Each is also compared with a slow model, with pens and
-  erasers from the smallest to the largest. The old reader is run under sanitizers on cut and
-  damaged files, and on short, long and invalid bodies that pass their checks.
+  histories, cut files and forged records, complete or not. Each is also compared with a slow model,
+  with pens and erasers from the smallest to the largest. The old reader is run under sanitizers on
+  cut and damaged files, and on short, long and invalid bodies that pass their checks.
 - **The format's numbers.** The proofs take these from the code: the page's size, the ranges of the
   radii, which boxes fit on the page, `INK1`, and the sizes of a record's head and CRC. Tests compare
   them with the old library and with fixed bytes, and show that a changed byte is found to be damage.
@@ -72,5 +77,9 @@ From the page to what's saved:
 
 No test opens a drawing in an SVG viewer. Tests read its layers, pens and points back from its text.
 
-A page of a million points and 2,000 erasures exports in under 2 seconds and about 70 MB. Comparing
-it takes about 9 seconds, most of them in the old reader.
+## Speed
+The page in test/large.sh, with a million points in 20,000 strokes and 2,000 erasures, exports in
+under 2 seconds and about 70 MB. Comparing it takes about 9 seconds, most of them in the old reader.
+The time grows with the ink multiplied by the erasures and moves, so other pages can be much slower.
+20,000 dots and as many erasures take about 10 seconds to export, and one stroke of a million points
+with 2,000 erasures near it takes about 30.
