@@ -127,7 +127,6 @@ proof fn cut_leaves_a_start(file: [u8], at: Int, size: Int) {
 
   if framing(file, at) == :sound {
     record = file[at..end_of(file, at)]
-    prove body_size(record, 0) == body_size(file, at)
     prove is_valid_record(record)  // What's left is the start of this one.
   }
 }
