@@ -90,6 +90,24 @@ test "the file being read is never overwritten" with scenarios {
   })
 }
 
+fn notebook_refusal(name: Str) -> CommandResult {
+  CommandResult {
+    exit_code: 2,
+    stderr: "inkread: {name}: that's a notebook, so it isn't replaced\n",
+  }
+}
+
+test "saving doesn't destroy another pupil's notebook" with scenarios {
+  command = each("export --out a.ink b.ink", "clean blank.ink --out a.ink")
+  with_tool(() => {
+    write_file("a.ink", homework())
+    write_file("b.ink", homework())
+    write_file("blank.ink", Old.record([]))
+    expect run_command(command) == notebook_refusal("a.ink")
+    expect read_file_bytes("a.ink") == homework()
+  })
+}
+
 test "a missing file is reported" with scenarios {
   with_tool(() => {
     expect run_command("export x")
