@@ -40,6 +40,16 @@ claim before write(bytes, _, source) {
   }
 }
 
+// Nothing is written over a path until the system has shown that there's no notebook there.
+claim before io.save_or_print(saved, _) {
+  if saved is some(path) {
+    (any io.stat(asked) returned found { asked == path and found?.kind != :file })
+      or any io.File.read_exact(file, at, size) returned start {
+        file.name == path.display() and at == 0 and size == 4 and start != "INK1".bytes
+      }
+  }
+}
+
 // Printing can change a file too, so each function that prints says when it may.
 claim never uses Stdout except [cli.read, cli.report, write, compare_files]
 

@@ -1,7 +1,8 @@
 // These tests run the real main on a simulated machine.
+import file_details
 import server/scenarios {
-  CommandResult, check_all_or_nothing, check_concurrent, read_file, read_file_bytes, run_command,
-  write_file,
+  CommandResult, check_all_or_nothing, check_concurrent, main_host, read_file, read_file_bytes,
+  run_command, write_file,
 }
 import ./samples { draw, erase, stroke }
 
@@ -105,6 +106,37 @@ test "saving doesn't destroy another pupil's notebook" with scenarios {
     write_file("blank.ink", Old.record([]))
     expect run_command(command) == notebook_refusal("a.ink")
     expect read_file_bytes("a.ink") == homework()
+  })
+}
+
+// What's at `--out` is the output itself, a part of it or another file, with any bytes added.
+test "a save replaces any file but a notebook, and never changes one" (tail: List<u8>)
+    with scenarios {
+  command = each("export in", "clean in")
+  name = each("there", "link")
+  with_tool(() => {
+    expect run_command("{command} -o new") == CommandResult {}
+    output = read_file_bytes("new") else panic("it was just saved")
+    main_host().edit_disk(disk => {
+      with Fs, Disk, FileInfo, FileControl = edit disk {
+        file_details.make_symlink("there", "link")
+      }
+    })
+
+    var changed = copy output
+    changed[output.size - 1] ^= 1
+    starts: List<[u8]> = [output, output[..20], changed, homework(), "INK1", "INK", "ink1", ""]
+    for start in starts {
+      for before in [copy start, start + tail] {
+        write_file("there", before)
+        outcome = run_command("{command} -o {name}")
+        if before.starts_with("INK1") and before != output {
+          expect outcome == notebook_refusal(name) and read_file_bytes("there") == before
+        } else {
+          expect outcome == CommandResult {} and read_file_bytes("there") == output
+        }
+      }
+    }
   })
 }
 
