@@ -13,8 +13,6 @@
 - **Could whole records be lost from the middle of a file?** Nothing in the format links one record
   to the next, so such a file reads as whole, with any ink that the lost records took back. To
   notice that, the closing record would need a check of the whole file.
-- **Should `--out` refuse to replace another notebook?** Here it replaces any file but the input,
-  so `export --out a.ink b.ink` destroys a.ink.
 - **Should `clean` copy a file that's cut short?** Here it warns and exits with 0. The copy is a
   whole file, which gives no warning, though it has any ink that the lost actions took back.
 
@@ -26,6 +24,7 @@
 5. A file that's cut short gives my page as of its last complete action.
 6. A clean copy holds the ink that was left on my page, and nothing of what I took back.
 7. The file that's being read is never overwritten.
+8. Saving by `--out` never changes a notebook that's already there.
 
 ## Other rules
 - FORMAT.md says what each action does, and which files count as cut short or damaged.
@@ -33,7 +32,13 @@
   width, even if only its edge was grazed. A lone point that's left stays, as a dot.
 - A file that's cut short exits with 0. Its page still has any ink that the lost actions took back.
 - An undo takes back its owner's latest change, even if the other person has acted since.
+- A damaged input exits with 1, whatever `--out` is. The input itself is refused as `--out` even if
+  it holds the very bytes that would be saved.
+- A file at `--out` that already holds the bytes that would be saved keeps its modification time.
+- Runs that save to one file take turns, so neither destroys the other's copy. They don't if it's a
+  stream, or a file of over 64 MiB that isn't a notebook. Other programs never wait for a turn.
 - A command that would print into one of its inputs exits with 2. That can't save a file from the
-  shell's `>`, which empties it before inkread starts.
+  shell's `>`, which empties it before inkread starts. Without `--out`, only the inputs are
+  protected, so `export b.ink >> a.ink` damages a.ink.
 - `compare` goes on past a file that fails, and exits with the highest code. For a file on which
   the readers differ, it names only the first difference. It stops if its report can't be written.

@@ -15,6 +15,12 @@ Building it needs a C compiler. Ship the whole of out/.
 - `clean` has the old recorder write a file with the same strokes and none of the history.
 - `compare` checks that the old reader finds the same strokes, pens and points in each file.
 
+`--out` never replaces the input or another notebook, which is any ordinary file that begins with
+`INK1`: whole, cut short or damaged, by any name or link. Both are refused with 2, and so is an
+ordinary file that can't be read. There's no option to force it, so delete the file if you mean to.
+If another notebook already holds exactly what would be saved, the command succeeds, so `clean` can
+be run twice. Any other file is replaced, and pipes and devices are just written to.
+
 A file that's cut short gives the page as of its last complete action, with a warning. The exit code
 is 1 for a damaged file, 2 for a wrong argument or a file that can't be read or saved, and 3 if the
 readers differ or a clean copy reads back wrong. If the old library runs out of memory, the command

@@ -4,7 +4,7 @@ part proofs/fields, proofs/format, proofs/unfinished
 import crc
 import ./ink { Action, Area, Drag, EraserRadius, Layer, Pen, PenRadius, Point, Rub, Stroke, Trace }
 
-const magic: [u8] = "INK1"
+pub const magic: [u8] = "INK1"
 const head_size = 6
 const crc_size = 4
 const max_step = 7

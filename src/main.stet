@@ -42,18 +42,23 @@ claim before write(bytes, _, source) {
 
 // Nothing is written over a path until the system has shown that there's no notebook there.
 claim before io.save_or_print(saved, _) {
-  if saved is some(path) {
-    (any io.stat(asked) returned found { asked == path and found?.kind != :file })
-      or any io.File.read_exact(file, at, size) returned start {
-        file.name == path.display() and at == 0 and size == 4 and start != "INK1".bytes
-      }
-  }
+  if saved is some(path) { found_no_notebook(path) }
+}
+
+claim before io.update(path, _, _, _) { found_no_notebook(path) }
+
+spec fn found_no_notebook(path: Path) -> Bool {
+  (any io.stat(asked) returned found { asked == path and found?.kind != :file })
+    or any io.File.read_exact(file, at, size) returned start {
+      file.name == path.display() and at == 0 and size == 4 and start != "INK1".bytes
+    }
 }
 
 // Printing can change a file too, so each function that prints says when it may.
 claim never uses Stdout except [cli.read, cli.report, write, compare_files]
 
 const standard_output: Path = "/dev/stdout"
+const standard_error: Path = "/dev/stderr"
 
 type Failure { exit_code: u8, message: LogLine }
 
@@ -65,6 +70,10 @@ fn Failure.of_io(error: io.Error) -> Failure { Failure { exit_code: bad_path, me
 
 fn Failure.of_damage(file: cli.File, damage: Damage) -> Failure {
   Failure { exit_code: bad_notebook, message: "{file}: {damage}" }
+}
+
+fn Failure.of_notebook(target: cli.File) -> Failure {
+  Failure { exit_code: bad_path, message: "{target}: that's a notebook, so it isn't replaced" }
 }
 
 fn Failure.report(self) -> u8 { io.report(@exit_code, "inkread: {@message}") }
@@ -92,18 +101,72 @@ fn read_page(file: cli.File) -> Page {
   reading.page
 }
 
-// The shell may have sent standard output to the file. If the system can't tell, printing goes
-// ahead, and any trouble with the file itself is reported when it's read.
+// Whether the shell has sent a stream to the file. If the system can't tell, the command goes
+// ahead, and any trouble with the file itself is reported when it's used.
+fn is_sent_to(stream: Path, file: cli.File) -> Bool {
+  io.is_same_file(stream, file.path()) catch _ { false }
+}
+
 fn check_not_printing_to(file: cli.File) {
-  is_same = io.is_same_file(standard_output, file.path()) catch _ { false }
-  if is_same {
+  if is_sent_to(standard_output, file) {
     fail Failure { exit_code: bad_path, message: "standard output: that's the file being read" }
   }
 }
 
-// Saves to `out`, or prints if there's none. The source may be the only copy of a pupil's work.
+// Only an ordinary file is opened, since reading a pipe or a device could wait.
+fn is_notebook(path: Path) -> Bool {
+  io.stat(path)?.kind == :file and io.open(path).read_exact(0, format.magic.size) == format.magic
+}
+
+// Succeeds only if the notebook holds these bytes already. One of another size isn't read.
+fn keep_notebook(bytes: [u8], target: cli.File) {
+  claim if succeeds {
+    any io.File.read_all(file, _) returned contents {
+      file.name == target.path().display() and contents == bytes
+    }
+  }
+
+  file = io.open(target.path())
+  if file.size() != bytes.size or file.read_all() != bytes { fail Failure.of_notebook(target) }
+
+  // The run that saved it may have been stopped before it reached the disk.
+  io.sync(target.path())
+  io.sync_parent(target.path())
+}
+
+// io.update reads all of the file that it replaces, so a larger one is saved over without a turn.
+const max_updated_size = 64 << 20
+
+// Saves in turn with other runs, since one of them may be putting a notebook there. Returns false
+// for a target that can't be saved that way, such as a pipe.
+fn save_in_turn(bytes: [u8], target: cli.File) -> Bool {
+  path = target.path()
+  if io.stat(path) is some(found) and (found.kind != :file or found.size > max_updated_size) {
+    return false
+  }
+
+  if is_sent_to(standard_output, target) or is_sent_to(standard_error, target) { return false }
+
+  io.update(path, had => {
+    claim if succeeds {
+      result == bytes and if had is some(before) and before.starts_with("INK1") { result == before }
+    }
+
+    if had is some(before) and before.starts_with(format.magic) and before != bytes {
+      fail Failure.of_notebook(target)
+    }
+
+    copy bytes
+  }) catch io.Error { reason: :invalid, .. } {
+    return false  // It's a descriptor, such as /dev/fd/3.
+  }
+
+  true
+}
+
+// Saves to `out`, or prints if there's none. Any notebook may be the only copy of a pupil's work.
 fn write(bytes: [u8], out: cli.File?, source: cli.File) {
-  claim never uses files except [files.read, io.save_or_print]
+  claim never uses files except [files.read, io.save_or_print, io.update, io.sync, io.sync_parent]
   claim never uses Stdout except [io.save_or_print]
   claim before io.save_or_print(saved, _) {
     if saved is some(path) {
@@ -113,15 +176,29 @@ fn write(bytes: [u8], out: cli.File?, source: cli.File) {
     }
   }
 
-  // It writes only where it was asked to, and fails if that does.
-  claim if succeeds { io.save_or_print returned _ }
+  claim before io.update(path, _, _, _) { io.is_same_file(path, source.path()) returned false }
+
+  // It writes only where it was asked to, and fails if that does, unless the bytes are there
+  // already.
+  claim if succeeds {
+    io.save_or_print returned _
+      or io.update returned _
+      or (out is some(target) and keep_notebook(bytes, target) returned _)
+  }
+
   claim before io.save_or_print(saved, _) { saved == out?.path() }
+  claim before io.update(path, _, _, _) { path == out?.path() }
 
   if out is none { check_not_printing_to(source) }
 
   {
-    if out is some(target) and io.is_same_file(target.path(), source.path()) {
-      fail Failure { exit_code: bad_path, message: "{target}: that's the file being read" }
+    if out is some(target) {
+      if io.is_same_file(target.path(), source.path()) {
+        fail Failure { exit_code: bad_path, message: "{target}: that's the file being read" }
+      }
+
+      if is_notebook(target.path()) { return keep_notebook(bytes, target) }
+      if save_in_turn(bytes, target) { return }
     }
 
     io.save_or_print(out?.path(), add => add(bytes))

@@ -140,6 +140,54 @@ test "a save replaces any file but a notebook, and never changes one" (tail: Lis
   })
 }
 
+fn set_mode(name: Str, mode: Int) {
+  main_host().edit_disk(disk => {
+    with Fs, Disk, FileInfo, FileControl = edit disk { file_details.chmod("./{name}", mode) }
+  })
+}
+
+test "a file that can't be read isn't replaced" with scenarios {
+  command = each("export", "clean")
+  before = each("", "a drawing", "INK1")
+  with_tool(() => {
+    write_file("a", before)
+    set_mode("a", 0o200)
+    expect run_command("{command} in -o a")
+      == CommandResult { exit_code: 2, stderr: "inkread: \"a\": access is denied\n" }
+    expect read_file("a") == before
+  })
+}
+
+test "clean can be run twice, even if its copy was made read-only" with scenarios {
+  with_tool(() => {
+    expect run_command("clean in -o a") == CommandResult {}
+    set_mode("a", 0o444)
+    expect run_command("clean in -o a") == CommandResult {}
+    expect run_command("export in -o a") == notebook_refusal("a")
+    expect run_command("clean a -o a")
+      == CommandResult { exit_code: 2, stderr: "inkread: a: that's the file being read\n" }
+  })
+}
+
+test "a read-only drawing isn't replaced" with scenarios {
+  with_tool(() => {
+    write_file("a", "an older drawing")
+    set_mode("a", 0o444)
+    expect run_command("export in -o a")
+      == CommandResult { exit_code: 2, stderr: "inkread: \"a\": access is denied\n" }
+    expect read_file("a") == "an older drawing"
+  })
+}
+
+test "a damaged input is reported, whatever it would be saved over" with scenarios {
+  command = each("export", "clean")
+  target = each("in", "bad")
+  with_tool(() => {
+    expect run_command("{command} bad -o {target}")
+      == CommandResult { exit_code: 1, stderr: bad_message }
+  })
+}
+
 test "a missing file is reported" with scenarios {
   with_tool(() => {
     expect run_command("export x")
@@ -221,4 +269,12 @@ test "two commands at once act as if one ran after the other" (
   second: Concurrent,
 ) with scenarios {
   with_tool(() => check_concurrent(first.arguments, second.arguments))
+}
+
+test "two commands that replace one file don't destroy each other's copy" with scenarios {
+  first = each("clean cut -o a", "export in -o a", "clean in -o a")
+  with_tool(() => {
+    write_file("a", "an older drawing")
+    check_concurrent(first, "clean in -o a")
+  })
 }

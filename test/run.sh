@@ -55,6 +55,53 @@ for command in 'export sums.ink' 'compare sums.ink' 'compare copy.ink missing.in
   done
 done
 
+# Another notebook is safe by any name too.
+cp sums.ink other.ink
+ln -s other.ink other.soft
+ln other.ink other.hard
+for target in other.ink other.soft other.hard '/dev/stdout >> other.ink'; do
+  for command in export clean; do
+    expect_exit 2 sh -c "\"\$PROGRAM\" $command sums.ink --out $target"
+    expect_text err "that's a notebook"
+    cmp other.ink sums.ink
+  done
+done
+
+# A copy that's there already isn't added to itself.
+cp copy.ink again.ink
+expect_exit 0 sh -c '"$PROGRAM" clean sums.ink --out /dev/stdout >> again.ink'
+cmp again.ink copy.ink
+
+# Pipes and devices are written, and never read.
+mkfifo pipe
+timeout 20 cat pipe > piped &
+expect_exit 0 timeout 20 "$PROGRAM" clean sums.ink --out pipe
+wait $!
+cmp piped copy.ink
+"$PROGRAM" clean sums.ink --out /dev/stdout | cmp - copy.ink
+expect_exit 0 "$PROGRAM" clean sums.ink --out /dev/null
+
+# So is a stream that the shell has sent to a file. A link to nothing gets its file.
+ln -s /dev/stdout stdout.link
+ln -s /dev/stderr stderr.link
+ln -s sent dangling.link
+for target in '/dev/stdout > sent' 'stdout.link > sent' '/dev/stderr 2> sent' \
+  'stderr.link 2> sent' '/dev/fd/3 3> sent' dangling.link; do
+  rm -f sent
+  expect_exit 0 sh -c "\"\$PROGRAM\" clean sums.ink --out $target"
+  cmp sent copy.ink
+  test ! -s err
+done
+
+# A file that's too large for memory is judged by its start. These take no room on the disk.
+printf INK1 > huge.ink
+truncate -s 200G huge.ink huge.other
+expect_exit 2 "$PROGRAM" clean sums.ink --out huge.ink
+expect_text err "that's a notebook"
+expect_exit 0 "$PROGRAM" clean sums.ink --out huge.other
+cmp huge.other copy.ink
+rm huge.ink
+
 expect_exit 1 "$PROGRAM" export sums.svg
 expect_text err "doesn't start as a notebook file does"
 
