@@ -26,6 +26,13 @@ is 1 for a damaged file, 2 for a wrong argument or a file that can't be read or 
 readers differ or a clean copy reads back wrong. If the old library runs out of memory, the command
 stops with 101, and saves nothing.
 
+## Limits
+- No file from a real tablet has been tried. The format in FORMAT.md is this project's own.
+- A damaged file is refused, and gives no page at all. That includes one whose end is zeros, as a
+  power cut can leave.
+- Whole records that were lost from a file's middle can't be noticed. Such a file reads as whole,
+  with any ink that those records took back.
+
 ## The old library
 legacy/ has the notebook's C recorder and page reader, which inkread calls in a sandbox. FORMAT.md
 describes their files. They also build into a small program that records a page from a script:
