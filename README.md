@@ -21,10 +21,12 @@ ordinary file that can't be read. There's no option to force it, so delete the f
 If another notebook already holds exactly what would be saved, the command succeeds, so `clean` can
 be run twice. Any other file is replaced, and pipes and devices are just written to.
 
-A file that's cut short gives the page as of its last complete action, with a warning. The exit code
-is 1 for a damaged file, 2 for a wrong argument or a file that can't be read or saved, and 3 if the
-readers differ or a clean copy reads back wrong. If the old library runs out of memory, the command
-stops with 101, and saves nothing.
+A file that's cut short gives the page as of its last complete action, with a warning. Its clean
+copy has no closing record, so it's cut short too, and gives the same warning.
+
+The exit code is 1 for a damaged file, 2 for a wrong argument or a file that can't be read or saved,
+and 3 if the readers differ or a clean copy reads back wrong. If the old library runs out of memory,
+the command stops with 101, and saves nothing.
 
 ## Limits
 - No file from a real tablet has been tried. The format in FORMAT.md is this project's own.
@@ -72,8 +74,8 @@ From the page to what's saved:
 
 ## What's checked as it runs
 - Every clean copy is read back by both readers before it's saved. It's proved that a copy which
-  passes has the same page, and no action but draws. That the old recorder's copies do pass is only
-  tested.
+  passes has the same page and no action but draws, and is cut short exactly when its original is.
+  That the old recorder's copies do pass is only tested.
 - `compare` checks that the readers agree on your own files.
 
 ## What's only tested

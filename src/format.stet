@@ -9,6 +9,8 @@ const head_size = 6
 const crc_size = 4
 const max_step = 7
 
+pub const closing_size = head_size + crc_size
+
 pub data History { actions: List<Action>, is_cut_short: Bool }
 
 pub table Problem | message: LogLine {

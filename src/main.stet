@@ -6,7 +6,7 @@ import ./clean
 import ./compare
 import ./format { Damage }
 import ./old { Old }
-import ./page { Page, Reading }
+import ./page { Reading }
 import ./svg
 
 // Reads the handwriting files of the classroom tablet notebook.
@@ -35,7 +35,7 @@ claim never uses files except [files.read, write]
 claim before write(bytes, _, source) {
   any read_page(file) returned found {
     file.path() == source.path()
-      and (bytes == svg.drawing(found)
+      and (bytes == svg.drawing(found.page)
         or any clean.record(original) returned recorded { original == found and bytes == recorded })
   }
 }
@@ -88,17 +88,17 @@ fn warn_if_cut_short(file: cli.File, reading: Reading) {
   }
 }
 
-fn read_page(file: cli.File) -> Page {
+fn read_page(file: cli.File) -> Reading {
   claim if succeeds {
     any io.read(path, _) returned contents {
-      path == file.path() and page.read(contents) returns reading and result == reading.page
+      path == file.path() and page.read(contents) returns reading and result == reading
     }
   }
 
   bytes = read_bytes(file)
   reading = page.read(bytes) catch damage { fail Failure.of_damage(file, damage) }
   warn_if_cut_short(file, reading)
-  reading.page
+  reading
 }
 
 // Whether the shell has sent a stream to the file. If the system can't tell, the command goes
@@ -282,7 +282,7 @@ fn main() -> u8 {
   command = cli.read<Command>("inkread") catch e { return cli.report(e) }
   {
     match command {
-      :export(file, options) => write(svg.drawing(read_page(file)), options.out, file)
+      :export(file, options) => write(svg.drawing(read_page(file).page), options.out, file)
       :compare(files) => return compare_files(files)
       :clean(file, options) => write(clean_copy(file), options.out, file)
     }

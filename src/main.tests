@@ -4,6 +4,7 @@ import server/scenarios {
   CommandResult, check_all_or_nothing, check_concurrent, main_host, read_file, read_file_bytes,
   run_command, write_file,
 }
+import ./page { Page }
 import ./samples { draw, erase, stroke }
 
 // The pupil erases the middle of a line, across the teacher's dot, and then undoes a dot.
@@ -37,7 +38,10 @@ fn with_tool(scene: fn()) {
   })
 }
 
-const cut_warning = "inkread: cut: cut short, so this is the page as of its last complete action\n"
+fn cut_warning(name: Str) -> Text {
+  "inkread: {name}: cut short, so this is the page as of its last complete action\n"
+}
+
 const bad_message = "inkread: bad: damaged at byte 46: a record fails its check\n"
 
 test "export prints or saves the ink that's left" with scenarios {
@@ -53,7 +57,7 @@ test "a file that's cut short is exported as of its last complete action" with s
     var before_undo = finished()
     before_undo.pupil.push(stroke([(99, 99)]))
     expect run_command("export cut")
-      == CommandResult { stdout: svg.drawing(before_undo), stderr: cut_warning }
+      == CommandResult { stdout: svg.drawing(before_undo), stderr: cut_warning("cut") }
   })
 }
 
@@ -207,7 +211,7 @@ test "compare reports on every file, even after one that fails" with scenarios {
     expect run_command("compare bad cut in") == CommandResult {
       exit_code: 1,
       stdout: "cut: both readers find the same 6 points in 4 strokes\n" + in_matches,
-      stderr: bad_message + cut_warning,
+      stderr: bad_message + cut_warning("cut"),
     }
 
     expect run_command("compare x bad").exit_code == 2
@@ -235,8 +239,57 @@ test "a clean copy exports as its original does" with scenarios {
   with_tool(() => {
     expect run_command("clean in --out a") == CommandResult {}
     expect run_command("export a") == CommandResult { stdout: svg.drawing(finished()) }
-    expect run_command("clean cut --out b") == CommandResult { stderr: cut_warning }
-    expect run_command("export b") == CommandResult { stdout: run_command("export cut").stdout }
+    expect run_command("clean cut --out b") == CommandResult { stderr: cut_warning("cut") }
+    expect run_command("export b")
+      == CommandResult { stdout: run_command("export cut").stdout, stderr: cut_warning("b") }
+  })
+}
+
+test "a cut file's copy stays marked as cut, and can be saved again" with scenarios {
+  original = each("INK1D", "INK1", "IN", "")
+  with_tool(() => {
+    write_file("cut.ink", original)
+    write_file("copy.ink", "")
+    for _ in 0..2 {
+      expect run_command("clean cut.ink --out copy.ink")
+        == CommandResult { stderr: cut_warning("cut.ink") }
+      expect read_file("copy.ink") == "INK1"
+      expect run_command("compare copy.ink") == CommandResult {
+        stdout: "copy.ink: both readers find the same 0 points in 0 strokes\n",
+        stderr: cut_warning("copy.ink"),
+      }
+    }
+  })
+}
+
+test "a cut or damaged notebook is kept, and an older drawing is replaced" with scenarios {
+  with_tool(() => {
+    write_file("a.ink", "INK1D")
+    write_file("b.ink", "INK1")
+    write_file("torn.bak", "INK1 torn")
+    write_file("page.svg", "<svg>an older drawing</svg>\n")
+    for (command, target) in [("export", "a.ink"), ("clean", "torn.bak")] {
+      expect run_command("{command} --out {target} b.ink") == CommandResult {
+        exit_code: 2,
+        stderr: cut_warning("b.ink") + notebook_refusal(target).stderr,
+      }
+    }
+
+    expect run_command("clean torn.bak --out b.ink") == CommandResult {
+      exit_code: 1,
+      stderr: "inkread: torn.bak: damaged at byte 4: the rest isn't the start of a valid record\n",
+    }
+
+    expect read_file("a.ink") == "INK1D" and read_file("b.ink") == "INK1"
+    expect read_file("torn.bak") == "INK1 torn"
+    expect run_command("compare a.ink") == CommandResult {
+      stdout: "a.ink: both readers find the same 0 points in 0 strokes\n",
+      stderr: cut_warning("a.ink"),
+    }
+
+    expect run_command("export b.ink --out page.svg")
+      == CommandResult { stderr: cut_warning("b.ink") }
+    expect read_file("page.svg") == svg.drawing(Page { pupil: [], teacher: [] })
   })
 }
 

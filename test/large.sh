@@ -52,3 +52,8 @@ cmp expected exported
 
 "$PROGRAM" clean large.ink --out copy.ink
 "$PROGRAM" export copy.ink | cmp - large.svg
+
+# Without its last byte, the file has the same page, and its copy lacks only the closing record.
+head -c -1 large.ink > cut.ink
+"$PROGRAM" clean cut.ink --out cut-copy.ink
+head -c -10 copy.ink | cmp - cut-copy.ink
