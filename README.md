@@ -67,6 +67,10 @@ From the page to what's saved:
   group, and no other ink.
 - Only the drawing or the clean copy of the input's page is handed over to be saved, and only after
   the system has said that `--out` isn't the input.
+- Nothing is saved until the system has shown that `--out` isn't an ordinary file, or doesn't begin
+  with `INK1`. When a save takes its turn with other runs, it never hands over different bytes for a
+  notebook that has appeared meanwhile.
+- A save only succeeds if its write did, or if `--out` was read and held exactly those bytes.
 - Before a drawing or a report is printed, the system is asked whether standard output is an input.
   Nothing is printed if it says so.
 - `compare` finds no difference exactly when the two readings are equal, and accepts a file only if
@@ -88,7 +92,8 @@ From the page to what's saved:
   them with the old library and with fixed bytes, and show that a changed byte is found to be damage.
 - **The commands.** That covers choosing the command and its files, passing the finished bytes to
   the disk or the screen, the messages and exit codes, and that an output is whole or absent after a
-  crash. It also covers knowing the input by another name, such as a link.
+  crash. It also covers knowing the input or another notebook by another name, such as a link, that
+  other files are still replaced, and that two runs which save to one file do take turns.
 
 No test opens a drawing in an SVG viewer. Tests read its layers, pens and points back from its text.
 
