@@ -1,7 +1,13 @@
 # Notes
 
 ## Open questions
-None.
+In each of these, the archive ticket clashes with a rule that must hold, and the rule was kept.
+- Is it right that `archive` exits with 2 and no message if standard error is a file under FOLDER or
+  a notebook, as after `> FOLDER/report.txt 2>&1`? Even the refusal would change that file (rule
+  12). It also refuses to print its report into a notebook, which could be one of DEST's.
+- Is it right that a page is `failed` if it's named like the hidden file of an unfinished save, such
+  as `.a.ink.0123456789abcdef.saving~`? Saving a.ink beside its copy could remove that copy (rule
+  11). Once it's renamed, it's archived.
 
 ## Rules that must always hold
 1. Ink that I erased never appears in an export, and erasing takes only what the eraser touched.
@@ -13,6 +19,11 @@ None.
 7. The file that's being read is never overwritten.
 8. Saving by `--out` never changes a notebook that's already there.
 9. A clean copy is cut short exactly when its original is, and has the same page.
+10. Every file under an archived FOLDER is accounted for exactly once, and the counts match the
+    lines.
+11. A page is reported as whole or cut short only if both readers agree on it, and its own drawing
+    and clean copy are both in DEST.
+12. Archiving changes nothing under FOLDER, and no notebook that's already in DEST.
 
 ## Other rules
 - FORMAT.md is the format, and it doesn't change. It says what each action does, and which files
@@ -28,9 +39,23 @@ None.
   it holds the very bytes that would be saved.
 - A file at `--out` that already holds the bytes that would be saved keeps its modification time.
 - Runs that save to one file take turns, so neither destroys the other's copy. They don't if it's a
-  stream, or a file of over 64 MiB that isn't a notebook. Other programs never wait for a turn.
+  stream, a file of over 64 MiB that isn't a notebook, or so deep in DEST that the system can't take
+  its whole path (4,096 bytes). Other programs never wait for a turn.
 - A command that would print into one of its inputs exits with 2. That can't save a file from the
   shell's `>`, which empties it before inkread starts. Without `--out`, only the inputs are
   protected, so `export b.ink >> a.ink` damages a.ink.
 - `compare` goes on past a file that fails, and exits with the highest code. For a file on which
   the readers differ, it names only the first difference. It stops if its report can't be written.
+- `archive` takes as a page any ordinary file that begins with `INK1` or is named `.ink`, in any
+  letter case. It follows no link below FOLDER or DEST.
+- Neither of a page's files is written if either place holds a different notebook, an unreadable
+  file, anything but an ordinary file or a hard link to the page itself, or lies behind a link.
+- A page's copy is saved before its drawing. If the disk fails or the run is stopped between them,
+  the copy stays, and the next run adds the drawing. A failed page may leave empty folders.
+- A stopped run may leave a hidden `.saving~` file in DEST. The next save of that page removes it,
+  and nothing else there is ever deleted.
+- A page fails if its name has no room for `.svg`, or if it's too large for memory. If a page
+  `a.ink` lies beside a folder `a.ink.svg`, their drawings clash, and the one that comes second fails.
+- In a folder that can be listed but not entered, each name gets a `failed` line.
+- A DEST that's a link to nothing is refused. Otherwise DEST is made even if there's no page.
+- `archive` stops with 2 if its report can't be written, even after a page that called for 3.
