@@ -68,12 +68,12 @@ const mismatch: u8 = 3
 
 fn Failure.of_io(error: io.Error) -> Failure { Failure { exit_code: bad_path, message: "{error}" } }
 
-fn Failure.of_damage(file: cli.File, damage: Damage) -> Failure {
-  Failure { exit_code: bad_notebook, message: "{file}: {damage}" }
+fn Failure.of_damage(name: LogLine, damage: Damage) -> Failure {
+  Failure { exit_code: bad_notebook, message: "{name}: {damage}" }
 }
 
-fn Failure.of_notebook(target: cli.File) -> Failure {
-  Failure { exit_code: bad_path, message: "{target}: that's a notebook, so it isn't replaced" }
+fn Failure.of_notebook(name: LogLine) -> Failure {
+  Failure { exit_code: bad_path, message: "{name}: that's a notebook, so it isn't replaced" }
 }
 
 fn Failure.report(self) -> u8 { io.report(@exit_code, "inkread: {@message}") }
@@ -96,19 +96,19 @@ fn read_page(file: cli.File) -> Reading {
   }
 
   bytes = read_bytes(file)
-  reading = page.read(bytes) catch damage { fail Failure.of_damage(file, damage) }
+  reading = page.read(bytes) catch damage { fail Failure.of_damage("{file}", damage) }
   warn_if_cut_short(file, reading)
   reading
 }
 
 // Whether the shell has sent a stream to the file. If the system can't tell, the command goes
 // ahead, and any trouble with the file itself is reported when it's used.
-fn is_sent_to(stream: Path, file: cli.File) -> Bool {
-  io.is_same_file(stream, file.path()) catch _ { false }
+fn is_sent_to(stream: Path, file: Path) -> Bool {
+  io.is_same_file(stream, file) catch _ { false }
 }
 
 fn check_not_printing_to(file: cli.File) {
-  if is_sent_to(standard_output, file) {
+  if is_sent_to(standard_output, file.path()) {
     fail Failure { exit_code: bad_path, message: "standard output: that's the file being read" }
   }
 }
@@ -119,19 +119,19 @@ fn is_notebook(path: Path) -> Bool {
 }
 
 // Succeeds only if the notebook holds these bytes already. One of another size isn't read.
-fn keep_notebook(bytes: [u8], target: cli.File) {
+fn keep_notebook(bytes: [u8], target: Path, name: LogLine) {
   claim if succeeds {
     any io.File.read_all(file, _) returned contents {
-      file.name == target.path().display() and contents == bytes
+      file.name == target.display() and contents == bytes
     }
   }
 
-  file = io.open(target.path())
-  if file.size() != bytes.size or file.read_all() != bytes { fail Failure.of_notebook(target) }
+  file = io.open(target)
+  if file.size() != bytes.size or file.read_all() != bytes { fail Failure.of_notebook(name) }
 
   // The run that saved it may have been stopped before it reached the disk.
-  io.sync(target.path())
-  io.sync_parent(target.path())
+  io.sync(target)
+  io.sync_parent(target)
 }
 
 // io.update reads all of the file that it replaces, so a larger one is saved over without a turn.
@@ -139,21 +139,20 @@ const max_updated_size = 64 << 20
 
 // Saves in turn with other runs, since one of them may be putting a notebook there. Returns false
 // for a target that can't be saved that way, such as a pipe.
-fn save_in_turn(bytes: [u8], target: cli.File) -> Bool {
-  path = target.path()
-  if io.stat(path) is some(found) and (found.kind != :file or found.size > max_updated_size) {
+fn save_in_turn(bytes: [u8], target: Path, name: LogLine) -> Bool {
+  if io.stat(target) is some(found) and (found.kind != :file or found.size > max_updated_size) {
     return false
   }
 
   if is_sent_to(standard_output, target) or is_sent_to(standard_error, target) { return false }
 
-  io.update(path, had => {
+  io.update(target, had => {
     claim if succeeds {
       result == bytes and if had is some(before) and before.starts_with("INK1") { result == before }
     }
 
     if had is some(before) and before.starts_with(format.magic) and before != bytes {
-      fail Failure.of_notebook(target)
+      fail Failure.of_notebook(name)
     }
 
     copy bytes
@@ -183,7 +182,7 @@ fn write(bytes: [u8], out: cli.File?, source: cli.File) {
   claim if succeeds {
     io.save_or_print returned _
       or io.update returned _
-      or (out is some(target) and keep_notebook(bytes, target) returned _)
+      or (out is some(target) and keep_notebook(bytes, target.path()) returned _)
   }
 
   claim before io.save_or_print(saved, _) { saved == out?.path() }
@@ -197,8 +196,8 @@ fn write(bytes: [u8], out: cli.File?, source: cli.File) {
         fail Failure { exit_code: bad_path, message: "{target}: that's the file being read" }
       }
 
-      if is_notebook(target.path()) { return keep_notebook(bytes, target) }
-      if save_in_turn(bytes, target) { return }
+      if is_notebook(target.path()) { return keep_notebook(bytes, target.path(), "{target}") }
+      if save_in_turn(bytes, target.path(), "{target}") { return }
     }
 
     io.save_or_print(out?.path(), add => add(bytes))
@@ -207,11 +206,23 @@ fn write(bytes: [u8], out: cli.File?, source: cli.File) {
   }
 }
 
-fn check_same(file: cli.File, new: Reading?, older: Reading?) {
+fn check_same(name: LogLine, new: Reading?, older: Reading?) {
   if compare.first_difference(new, older) is some(difference) {
     how = system.unquoted_line(difference.describe())
-    fail Failure { exit_code: mismatch, message: "{file}: the readers differ: {how}" }
+    fail Failure { exit_code: mismatch, message: "{name}: the readers differ: {how}" }
   }
+}
+
+// Returns what both readers find in the bytes of the file with this name.
+fn agreed_reading(name: LogLine, bytes: [u8]) -> Reading {
+  older = Old.read(bytes)
+  reading = page.read(bytes) catch damage {
+    check_same(name, none, older)
+    fail Failure.of_damage(name, damage)
+  }
+
+  check_same(name, reading, older)
+  reading
 }
 
 // Returns the file's line of the report.
@@ -226,14 +237,7 @@ fn compare_file(file: cli.File) -> LogLine {
     }
   }
 
-  bytes = read_bytes(file)
-  older = Old.read(bytes)
-  reading = page.read(bytes) catch damage {
-    check_same(file, none, older)
-    fail Failure.of_damage(file, damage)
-  }
-
-  check_same(file, reading, older)
+  reading = agreed_reading("{file}", read_bytes(file))
   warn_if_cut_short(file, reading)
   "{file}: both readers find the same {system.unquoted_line(reading.page.summary())}"
 }
@@ -268,12 +272,11 @@ fn compare_files(files: [cli.File]) -> u8 {
   exit_code
 }
 
-fn clean_copy(file: cli.File) -> List<u8> {
-  original = read_page(file)
+fn clean_copy(name: LogLine, original: Reading) -> List<u8> {
   clean.record(original) catch _ {
     fail Failure {
       exit_code: mismatch,
-      message: "{file}: its copy reads back wrong, so it isn't saved",
+      message: "{name}: its copy reads back wrong, so it isn't saved",
     }
   }
 }
@@ -284,7 +287,7 @@ fn main() -> u8 {
     match command {
       :export(file, options) => write(svg.drawing(read_page(file).page), options.out, file)
       :compare(files) => return compare_files(files)
-      :clean(file, options) => write(clean_copy(file), options.out, file)
+      :clean(file, options) => write(clean_copy("{file}", read_page(file)), options.out, file)
     }
   } catch failure {
     return failure.report()
