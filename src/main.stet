@@ -1,4 +1,6 @@
 // The command line, and all reading and saving of files.
+part listing
+
 import cli
 import io
 import system
