@@ -1,5 +1,5 @@
 // The command line, and all reading and saving of files.
-part listing
+part destination, listing
 
 import cli
 import io
@@ -78,6 +78,10 @@ fn Failure.of_notebook(name: LogLine) -> Failure {
   Failure { exit_code: bad_path, message: "{name}: that's a notebook, so it isn't replaced" }
 }
 
+fn Failure.of_source(name: LogLine) -> Failure {
+  Failure { exit_code: bad_path, message: "{name}: that's the file being read" }
+}
+
 fn Failure.report(self) -> u8 { io.report(@exit_code, "inkread: {@message}") }
 
 fn read_bytes(file: cli.File) -> List<u8> {
@@ -110,9 +114,7 @@ fn is_sent_to(stream: Path, file: Path) -> Bool {
 }
 
 fn check_not_printing_to(file: cli.File) {
-  if is_sent_to(standard_output, file.path()) {
-    fail Failure { exit_code: bad_path, message: "standard output: that's the file being read" }
-  }
+  if is_sent_to(standard_output, file.path()) { fail Failure.of_source("standard output") }
 }
 
 // Only an ordinary file is opened, since reading a pipe or a device could wait.
@@ -194,9 +196,7 @@ fn write(bytes: [u8], out: cli.File?, source: cli.File) {
 
   {
     if out is some(target) {
-      if io.is_same_file(target.path(), source.path()) {
-        fail Failure { exit_code: bad_path, message: "{target}: that's the file being read" }
-      }
+      if io.is_same_file(target.path(), source.path()) { fail Failure.of_source("{target}") }
 
       if is_notebook(target.path()) { return keep_notebook(bytes, target.path(), "{target}") }
       if save_in_turn(bytes, target.path(), "{target}") { return }

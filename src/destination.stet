@@ -1,0 +1,101 @@
+// Saves pages in an archive.
+part of main
+
+import file_changes
+import file_trees
+import io
+import system
+import ./report
+
+// `folder` follows no link, and `path` is for taking turns with other runs.
+type Destination { path: Path, folder: io.Folder, made_folders: Set<Text> = Set() }
+
+fn Destination.open(path: Path) -> Destination {
+  Destination { path, folder: io.Folder.open_or_create(path) }
+}
+
+// A name for a message, as the report would show it.
+fn logged(name: Str) -> LogLine { system.unquoted_line(report.shown(name)) }
+
+// Saves the two files of the page that was read from `source`, unless either one is refused.
+fn Destination.save_page(edit self, name: Str, source: io.Stat, drawing: [u8], cleaned: [u8]) {
+  // Saving a neighbour could take this page's copy for its own leftover, and remove it.
+  if file_trees.is_unfinished(name.cut_last('/').1 else name) {
+    fail Failure { exit_code: bad_path, message: "that name is for unfinished saves, so rename it" }
+  }
+
+  drawing_name = "drawings/{name}.svg"
+  copy_name = "clean/{name}"
+  @check_not_source(drawing_name, source)
+  @check_not_source(copy_name, source)
+  has_drawing = @check_place(drawing_name, drawing)
+  _ = @check_place(copy_name, cleaned)
+
+  @make_folders_above(drawing_name)
+  if not has_drawing { @rehearse_save(drawing_name) }
+  @make_folders_above(copy_name)
+
+  // The copy goes first, since it's never replaced. If another run is saving a different page under
+  // this name, only one of the two goes on to the drawing.
+  @save(copy_name, cleaned)
+  @save(drawing_name, drawing)
+}
+
+fn Destination.check_not_source(self, name: Str, source: io.Stat) {
+  if @folder.stat(name) is some(found) and found.is_same_file(source) {
+    fail Failure.of_source(logged(@folder.name_of(name)))
+  }
+}
+
+// Returns whether these bytes are there already. Fails if what's there mustn't be replaced.
+fn Destination.check_place(self, name: Str, bytes: [u8]) -> Bool {
+  found = @folder.stat(name) else return false
+  if found.kind != :file { fail @folder.error(name, :not_file) }
+
+  file = @folder.open(name)
+  if file.size() == bytes.size and file.read_all() == bytes { return true }
+  if file.read_exact(0, format.magic.size) == format.magic {
+    fail Failure.of_notebook(logged(@folder.name_of(name)))
+  }
+
+  false
+}
+
+// Takes one level at a time, so that each is synced even if a run that was stopped made it.
+fn Destination.make_folders_above(edit self, name: Str) {
+  for at, byte in name.bytes {
+    if byte == '/' and not @made_folders.has(name[..at]) {
+      @folder.make_folders(name[..at])
+      @made_folders.add(name[..at])
+    }
+  }
+}
+
+// Begins a save and drops it, to find a name that's too long or a place that's read-only.
+fn Destination.rehearse_save(self, name: Str) {
+  options = file_changes.SaveOptions {}
+  file_changes.with_uncommitted_file_in(@folder, name, options, _ => {}) catch e {
+    // If another run is saving there, the real save waits its turn.
+    if e.reason != :busy { fail e }
+  }
+}
+
+fn Destination.save(self, name: Str, bytes: [u8]) {
+  if @check_place(name, bytes) {
+    // The run that saved it may have been stopped before it reached the disk.
+    @folder.sync(name)
+    @folder.sync(name.cut_last('/').0)
+    return
+  }
+
+  path = @path.inside(name) else panic("a listed name stays inside its folder")
+  full_name = logged(@folder.name_of(name))
+  {
+    if is_notebook(path) { return keep_notebook(bytes, path, full_name) }
+    if save_in_turn(bytes, path, full_name) { return }
+  } catch io.Error { reason: :invalid, .. } {
+    // The path is too long for the system, so only the open folder can reach it.
+  }
+
+  @folder.save(name, bytes)
+}

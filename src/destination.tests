@@ -1,0 +1,108 @@
+import file_details
+import system { FakeDisk }
+
+const drawing_place = "kept/drawings/4b/a.ink.svg"
+const copy_place = "kept/clean/4b/a.ink"
+
+fn here(name: Str) -> Path {
+  folder: Path = "."
+  folder.inside(name) else panic("it's a plain name")
+}
+
+fn save_sample(name: Str = "4b/a.ink") {
+  if not io.exists("source") { io.save("source", "INK1 copy") }
+  var destination = Destination.open("kept")
+  destination.save_page(name, io.open("source").stat(), "<svg/>", "INK1 copy")
+}
+
+// All that's in the archive but its folders.
+fn kept_entries() -> List<(Text, io.Stat)> {
+  io
+    .walk("kept", _ => true)
+    .filter(entry => entry.stat.kind != :folder)
+    .map(entry => (entry.name, entry.stat))
+}
+
+test "a page's files replace anything but a notebook"
+    with Fs, Disk, FileInfo, FileControl = FakeDisk.new() {
+  before = each("", "INK", "ink1", "<svg>", "<svg >", "<svg/>\n")
+  Fs.write_file(each(drawing_place, copy_place, "elsewhere"), before)
+  save_sample()
+  expect io.read_text(here(drawing_place)) == "<svg/>"
+    and io.read_text(here(copy_place)) == "INK1 copy"
+  expect kept_entries().size == 2
+}
+
+test "files that are there already are kept, even in a read-only archive"
+    with Fs, Disk, FileInfo, FileControl = FakeDisk.new() {
+  save_sample()
+  for entry in io.walk("kept", _ => true) { file_details.chmod(entry.path, 0o555) }
+  before = kept_entries()
+  save_sample()
+  expect kept_entries() == before
+}
+
+type Obstacle =
+  | notebook
+  | longer_notebook
+  | unreadable
+  | read_only
+  | folder
+  | pipe
+  | link
+  | dangling_link
+  | hard_link
+  | linked_folder
+  | file_for_folder
+  | read_only_folder
+
+fn obstruct(place: Str, obstacle: Obstacle) {
+  (path, parent) = (here(place), here(place.cut_last('/').0))
+  io.save("source", "INK1 copy")
+  io.make_folders("kept/other")
+  io.make_folders(parent)
+  match obstacle {
+    :notebook => io.save(path, "INK1 cops")
+    :longer_notebook => io.save(path, "INK1 copy 2")
+    :unreadable | :read_only => {
+      io.save(path, "older")
+      file_details.chmod(path, if obstacle == :unreadable { 0o200 } else { 0o400 })
+    }
+    :folder => io.make_folders(path)
+    :pipe => file_details.make_pipe(path, 0o600)
+    :link => {
+      io.save("kept/other/a", "older")
+      file_details.make_symlink("../../other/a", path)
+    }
+    :dangling_link => file_details.make_symlink("nothing", path)
+    :hard_link => file_details.make_hard_link("source", path)
+    :linked_folder => {
+      io.remove(parent)
+      file_details.make_symlink("../other", parent)
+    }
+    :file_for_folder => {
+      io.remove(parent)
+      io.save(parent, "")
+    }
+    :read_only_folder => file_details.chmod(parent, 0o500)
+  }
+}
+
+test "if either place is refused, neither file is written"
+    with Fs, Disk, FileInfo, FileControl = FakeDisk.new() {
+  obstruct(each(drawing_place, copy_place), each(Obstacle.all))
+  before = kept_entries()
+  expect save_sample() fails _
+  expect kept_entries() == before
+}
+
+test "a name that can't be kept saves nothing"
+    with Fs, Disk, FileInfo, FileControl = FakeDisk.new() {
+  leftover = ".b.ink.a7921aa5c8a9ee5b.saving~"
+  names: List<Text> = ["a".repeat(252), leftover, "4b/{leftover}"]
+  for name in names { expect save_sample(name) fails _ }
+  expect kept_entries() == []
+
+  save_sample("a".repeat(251))
+  expect kept_entries().size == 2
+}
