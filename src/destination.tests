@@ -1,13 +1,9 @@
 import file_details
 import system { FakeDisk }
+import ./helpers { here }
 
 const drawing_place = "kept/drawings/4b/a.ink.svg"
 const copy_place = "kept/clean/4b/a.ink"
-
-fn here(name: Str) -> Path {
-  folder: Path = "."
-  folder.inside(name) else panic("it's a plain name")
-}
 
 fn save_sample(name: Str = "4b/a.ink") {
   if not io.exists("source") { io.save("source", "INK1 copy") }

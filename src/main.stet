@@ -1,5 +1,5 @@
 // The command line, and all reading and saving of files.
-part destination, listing
+part archive, destination, listing
 
 import cli
 import io
@@ -13,9 +13,10 @@ import ./svg
 
 // Reads the handwriting files of the classroom tablet notebook.
 type Command =
-  | export(file: cli.File, Export)  // draw the ink that's left on the page, as SVG
-  | compare(files: Files)           // check that the old reader finds the same points
-  | clean(file: cli.File, Clean)    // save a notebook file that has only the ink that's left
+  | export(file: cli.File, Export)      // draw the ink that's left on the page, as SVG
+  | compare(files: Files)               // check that the old reader finds the same points
+  | clean(file: cli.File, Clean)        // save a notebook file that has only the ink that's left
+  | archive(folder: cli.File, Archive)  // compare, export and clean every page under a folder
 
 type Files = List<cli.File> where it.size > 0
 
@@ -27,12 +28,17 @@ data Clean {
   out: cli.File,  // save the copy here
 }
 
+data Archive {
+  out: cli.File,  // save the drawings and copies under this folder
+}
+
 Command is cli.Cli
 Export is cli.Cli { out as "-o --out SVG" }
 Clean is cli.Cli { out as "-o --out COPY" }
+Archive is cli.Cli { out as "-o --out DEST" }
 
 // All that's ever saved is the drawing or the clean copy of the page in the file that was read.
-claim never uses files except [files.read, write]
+claim never uses files except [files.read, write, Destination.open, Destination.save_page]
 
 claim before write(bytes, _, source) {
   any read_page(file) returned found {
@@ -57,7 +63,7 @@ spec fn found_no_notebook(path: Path) -> Bool {
 }
 
 // Printing can change a file too, so each function that prints says when it may.
-claim never uses Stdout except [cli.read, cli.report, write, compare_files]
+claim never uses Stdout except [cli.read, cli.report, write, compare_files, archive]
 
 const standard_output: Path = "/dev/stdout"
 const standard_error: Path = "/dev/stderr"
@@ -290,6 +296,7 @@ fn main() -> u8 {
       :export(file, options) => write(svg.drawing(read_page(file).page), options.out, file)
       :compare(files) => return compare_files(files)
       :clean(file, options) => write(clean_copy("{file}", read_page(file)), options.out, file)
+      :archive(folder, options) => return archive(folder, options.out)
     }
   } catch failure {
     return failure.report()

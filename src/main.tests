@@ -4,6 +4,7 @@ import server/scenarios {
   CommandResult, check_all_or_nothing, check_concurrent, main_host, read_file, read_file_bytes,
   run_command, write_file,
 }
+import ./helpers { cut_warning, notebook_refusal, set_mode }
 import ./page { Page }
 import ./samples { draw, erase, stroke }
 
@@ -36,10 +37,6 @@ fn with_tool(scene: fn()) {
     write_file("bad", bad)
     scene()
   })
-}
-
-fn cut_warning(name: Str) -> Text {
-  "inkread: {name}: cut short, so this is the page as of its last complete action\n"
 }
 
 const bad_message = "inkread: bad: damaged at byte 46: a record fails its check\n"
@@ -95,13 +92,6 @@ test "the file being read is never overwritten" with scenarios {
   })
 }
 
-fn notebook_refusal(name: Str) -> CommandResult {
-  CommandResult {
-    exit_code: 2,
-    stderr: "inkread: {name}: that's a notebook, so it isn't replaced\n",
-  }
-}
-
 test "saving doesn't destroy another pupil's notebook" with scenarios {
   command = each("export --out a.ink b.ink", "clean blank.ink --out a.ink")
   with_tool(() => {
@@ -141,12 +131,6 @@ test "a save replaces any file but a notebook, and never changes one" (tail: Lis
         }
       }
     }
-  })
-}
-
-fn set_mode(name: Str, mode: Int) {
-  main_host().edit_disk(disk => {
-    with Fs, Disk, FileInfo, FileControl = edit disk { file_details.chmod("./{name}", mode) }
   })
 }
 

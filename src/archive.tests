@@ -1,0 +1,219 @@
+// These tests run the real main on a simulated machine.
+import file_details
+import server/scenarios {
+  CommandResult, main_host, read_file, read_file_bytes, run_command, write_file,
+}
+import ./helpers { cut_warning, notebook_refusal, set_mode }
+import ./page { Page }
+import ./samples
+
+const archive_command = "archive tablets --out kept"
+
+fn with_files(files: [(Str, Str)], scene: fn()) {
+  scenarios.run(main, autostart: false, () => {
+    for (name, contents) in files { write_file(name, contents) }
+    scene()
+  })
+}
+
+fn make_link(target: Path, at: Path) {
+  main_host().edit_disk(disk => {
+    with Fs, Disk, FileInfo, FileControl = edit disk { file_details.make_symlink(target, at) }
+  })
+}
+
+// All that's under a folder, with its sizes, times and inodes.
+fn tree(folder: Path) -> List<(Text, io.Stat)> {
+  main_host().run_function(() => io.walk(folder, _ => true).map(entry => (entry.name, entry.stat)))
+}
+
+test "archive reports on each file, the same each time" with scenarios {
+  files: List<(Str, Str)> = [
+    ("tablets/4b/desk 1/p1.ink", "INK1"),
+    ("tablets/4b/desk2/p1.ink", "INK1D"),
+    ("tablets/4b/desk2/P2.INK", ""),
+    ("tablets/4b.bak", "INK1"),
+    ("tablets/.list.txt", "two desks\n"),
+  ]
+
+  with_files(files, () => {
+    stdout = """
+      .list.txt: skipped
+      4b.bak: cut short
+      4b/desk 1/p1.ink: cut short
+      4b/desk2/P2.INK: cut short
+      4b/desk2/p1.ink: cut short
+      whole 0, cut short 4, damaged 0, failed 0, skipped 1
+
+      """
+
+    expect run_command(archive_command) == CommandResult { stdout }
+    before = tree(".")
+    expect run_command("archive tablets/ -o kept") == CommandResult { stdout }
+    expect tree(".") == before
+    expect run_command("compare kept/clean/4b/desk2/p1.ink kept/clean/4b.bak") == CommandResult {
+      stdout: "kept/clean/4b/desk2/p1.ink: both readers find the same 0 points in 0 strokes\n"
+        + "kept/clean/4b.bak: both readers find the same 0 points in 0 strokes\n",
+      stderr: cut_warning("kept/clean/4b/desk2/p1.ink") + cut_warning("kept/clean/4b.bak"),
+    }
+  })
+}
+
+const torn_message = "damaged at byte 4: the rest isn't the start of a valid record\n"
+
+test "archive goes on past damage, and replaces an older drawing" with scenarios {
+  files: List<(Str, Str)> = [
+    ("tablets/a.ink", "INK1 torn"),
+    ("tablets/b.ink", "not ink at all"),
+    ("tablets/c.ink", "INK1"),
+    ("kept/drawings/c.ink.svg", "<svg>an older drawing</svg>\n"),
+  ]
+
+  with_files(files, () => {
+    expect run_command(archive_command) == CommandResult {
+      exit_code: 1,
+      stdout: "a.ink: damaged\nb.ink: damaged\nc.ink: cut short\n"
+        + "whole 0, cut short 1, damaged 2, failed 0, skipped 0\n",
+      stderr: "inkread: a.ink: {torn_message}"
+        + "inkread: b.ink: damaged at byte 0: it doesn't start as a notebook file does\n",
+    }
+
+    expect tree("kept").map(entry => entry.0)
+      == ["clean", "clean/c.ink", "drawings", "drawings/c.ink.svg"]
+    expect read_file("kept/drawings/c.ink.svg") == run_command("export tablets/c.ink").stdout
+  })
+}
+
+test "archive keeps the notebooks that are there, and its copies can be archived" with scenarios {
+  files: List<(Str, Str)> = [
+    ("tablets/a.ink", "INK1"),
+    ("tablets/b.ink", "INK1"),
+    ("tablets/c.ink", "INK1 torn"),
+    ("tablets/d.ink", "INK1D"),
+    ("kept/clean/a.ink", "INK1D"),
+    ("kept/drawings/b.ink.svg", "INK1"),
+    ("kept/clean/d.ink", "INK1"),
+  ]
+
+  with_files(files, () => {
+    before = tree("kept/clean")
+    expect run_command(archive_command) == CommandResult {
+      exit_code: 2,
+      stdout: "a.ink: failed\nb.ink: failed\nc.ink: damaged\nd.ink: cut short\n"
+        + "whole 0, cut short 1, damaged 1, failed 2, skipped 0\n",
+      stderr: notebook_refusal("a.ink: kept/clean/a.ink").stderr
+        + notebook_refusal("b.ink: kept/drawings/b.ink.svg").stderr
+        + "inkread: c.ink: {torn_message}",
+    }
+
+    expect tree("kept/clean") == before and read_file("kept/drawings/b.ink.svg") == "INK1"
+    expect read_file("kept/drawings/a.ink.svg") is none
+    expect run_command("archive kept/clean --out second") == CommandResult {
+      stdout: "a.ink: cut short\nd.ink: cut short\n"
+        + "whole 0, cut short 2, damaged 0, failed 0, skipped 0\n",
+    }
+  })
+}
+
+test "archive saves just what export and clean give" (seed: u64, cut: u8) with scenarios {
+  whole = Old.record(samples.history(seed, 20))
+  with_files([], () => {
+    write_file("tablets/4b/whole", whole)
+    write_file("tablets/cut.Ink", whole[..whole.size * cut / 256])
+    before = tree("tablets")
+    expect run_command(archive_command) == CommandResult {
+      stdout: "4b/whole: whole\ncut.Ink: cut short\n"
+        + "whole 1, cut short 1, damaged 0, failed 0, skipped 0\n",
+    }
+
+    expect tree("tablets") == before
+    for i, name in ["4b/whole", "cut.Ink"] {
+      expect read_file("kept/drawings/{name}.svg") == run_command("export tablets/{name}").stdout
+      expect run_command("clean tablets/{name} -o copy{i}").exit_code == 0
+      expect read_file_bytes("kept/clean/{name}") == read_file_bytes("copy{i}")
+    }
+  })
+}
+
+test "what can't be read fails, and links are skipped" with scenarios {
+  files: List<(Str, Str)> = [
+    ("tablets/a\n.txt", ""),
+    ("tablets/b/a.ink", ""),
+    ("tablets/b.ink", "IN"),
+    ("tablets/ink", "INK"),
+  ]
+
+  with_files(files, () => {
+    set_mode("tablets/a\n.txt", 0o200)
+    set_mode("tablets/b", 0o300)
+    make_link("b.ink", "tablets/c.ink")
+    expect run_command(archive_command) == CommandResult {
+      exit_code: 2,
+      stdout: "a\\x0a.txt: failed\nb: failed\nb.ink: cut short\nc.ink: skipped\nink: skipped\n"
+        + "whole 0, cut short 1, damaged 0, failed 2, skipped 2\n",
+      stderr: "inkread: a\\x0a.txt: \"tablets/a\\x0a.txt\": access is denied\n"
+        + "inkread: b: \"tablets/b\": access is denied\n",
+    }
+  })
+}
+
+test "a page isn't archived if the readers differ or its copy reads back wrong" with scenarios {
+  (contents, is_copy_wrong, reason) = each(
+    ("INK1", false, "the readers differ: only one reader finds it cut short"),
+    ("INK1 torn", false, "the readers differ: only the new reader finds it damaged"),
+    ("INK1", true, "its copy reads back wrong, so it isn't saved"),
+  )
+
+  with_files([("tablets/a.ink", contents), ("tablets/b.ink", "INK1 torn")], () => {
+    if is_copy_wrong {
+      Old.record.answer_next(Old.record([samples.draw(:pupil, [(1, 1)])]))
+    } else {
+      Old.read.answer_next(Reading { page: Page { pupil: [], teacher: [] }, is_cut_short: false })
+    }
+
+    expect run_command(archive_command) == CommandResult {
+      exit_code: 3,
+      stdout: "a.ink: failed\nb.ink: damaged\nwhole 0, cut short 0, damaged 1, failed 1, skipped 0\n",
+      stderr: "inkread: a.ink: {reason}\ninkread: b.ink: {torn_message}",
+    }
+
+    expect tree("kept") == []
+  })
+}
+
+test "archive refuses folders that overlap or aren't folders, and makes nothing" with scenarios {
+  (arguments, reason) = each(
+    ("tablets --out tablets/4b/kept", "inside the other"),
+    ("tablets -o ./tablets/", "inside the other"),
+    ("tablets -o link", "inside the other"),
+    ("tablets -o link/new/kept", "inside the other"),
+    ("link -o tablets", "inside the other"),
+    ("tablets/4b -o tablets/4b/..", "inside the other"),
+    ("tablets -o .", "inside the other"),
+    ("missing -o kept", "no such file"),
+    ("file -o kept", "folder"),
+    ("tablets -o file", "file"),
+    ("closed -o kept", "denied"),
+  )
+
+  with_files([("tablets/4b/a.ink", "INK1"), ("file", "INK1"), ("closed/a.ink", "")], () => {
+    make_link("tablets/4b", "link")
+    before = tree(".")
+    set_mode("closed", 0o300)
+    outcome = run_command("archive {arguments}")
+    set_mode("closed", 0o700)
+    expect outcome.exit_code == 2 and outcome.stdout == "" and outcome.stderr.contains(reason)
+    expect tree(".") == before
+  })
+}
+
+test "folders that are apart are accepted, by any name" with scenarios {
+  arguments = each("tablets --out tablets-kept", "tablets -o new/kept", "from -o to")
+  with_files([("tablets/4b/a.ink", "INK1"), ("kept/notes", "")], () => {
+    make_link("tablets", "from")
+    make_link("kept", "to")
+    expect run_command("archive {arguments}") == CommandResult {
+      stdout: "4b/a.ink: cut short\nwhole 0, cut short 1, damaged 0, failed 0, skipped 0\n",
+    }
+  })
+}
