@@ -1,11 +1,13 @@
 // These tests run the real main on a simulated machine.
 import file_details
+import sim
 import server/scenarios {
   CommandResult, main_host, read_file, read_file_bytes, run_command, write_file,
 }
 import ./helpers { cut_warning, notebook_refusal, set_mode }
 import ./page { Page }
 import ./samples
+import ./ink
 
 const archive_command = "archive tablets --out kept"
 
@@ -215,5 +217,84 @@ test "folders that are apart are accepted, by any name" with scenarios {
     expect run_command("archive {arguments}") == CommandResult {
       stdout: "4b/a.ink: cut short\nwhole 0, cut short 1, damaged 0, failed 0, skipped 0\n",
     }
+  })
+}
+
+test "an empty folder has only its counts" with scenarios {
+  with_files([("tablets/4b/gone", "")], () => {
+    scenarios.remove_file("tablets/4b/gone")
+    expect run_command(archive_command)
+      == CommandResult { stdout: "whole 0, cut short 0, damaged 0, failed 0, skipped 0\n" }
+  })
+}
+
+test "if a drawing has the name of a folder of pages, the second one fails" with scenarios {
+  with_files([("tablets/a.ink", ""), ("tablets/a.ink.svg/b.ink", "")], () => {
+    for _ in 0..2 {
+      expect run_command(archive_command).stdout
+        == "a.ink: cut short\na.ink.svg/b.ink: failed\n"
+          + "whole 0, cut short 1, damaged 0, failed 1, skipped 0\n"
+      expect tree("kept/clean").map(entry => entry.0) == ["a.ink"]
+    }
+  })
+}
+
+// A page of one dot, which is its own clean copy, and its drawing.
+fn dot(x: ink.X) -> (List<u8>, Text) {
+  actions = [samples.draw(:pupil, [(x, 1)])]
+  (Old.record(actions), svg.drawing(page.replay(actions)))
+}
+
+const copy_place = "kept/clean/4b/a.ink"
+const drawing_place = "kept/drawings/4b/a.ink.svg"
+const one_whole = "4b/a.ink: whole\nwhole 1, cut short 0, damaged 0, failed 0, skipped 0\n"
+
+test "whatever stops a run, no file is half written, and the next run finishes" with scenarios {
+  (notebook, drawing) = dot(1)
+  older: Str? = each(none, "an older drawing")
+  with_files([], () => {
+    write_file("tablets/4b/a.ink", notebook)
+    if older is some(text) { write_file(drawing_place, text) }
+    before = tree("tablets")
+
+    outcome = simulate(() => run_command(archive_command))
+    if outcome.stdout.starts_with("4b/a.ink: whole") {
+      expect read_file_bytes(copy_place) == notebook and read_file(drawing_place) == drawing
+    } else {
+      expect read_file_bytes(copy_place) == notebook or read_file_bytes(copy_place) is none
+      expect read_file(drawing_place) == drawing or read_file(drawing_place) == older
+    }
+
+    expect run_command(archive_command) == CommandResult { stdout: one_whole }
+    scenarios.power_loss()
+    expect read_file_bytes(copy_place) == notebook and read_file(drawing_place) == drawing
+    expect tree("kept").count(entry => entry.1.kind != :folder) == 2 and tree("tablets") == before
+  })
+}
+
+test "two archives at once act as if one ran after the other" with scenarios {
+  other = each("tablets", "others")
+  with_files([], () => {
+    write_file("tablets/4b/a.ink", dot(1).0)
+    write_file("others/4b/a.ink", dot(2).0)
+    scenarios.check_concurrent(archive_command, "archive {other} -o kept")
+  })
+}
+
+test "archive doesn't destroy a copy that clean saves meanwhile" with scenarios {
+  place = each(copy_place, drawing_place)
+  with_files([(place, "older")], () => {
+    write_file("tablets/4b/a.ink", dot(1).0)
+    write_file("other.ink", dot(2).0)
+    operation = each(1..=160)
+    (_, cleaning) = sim.pause_at_file_operation(
+      operation,
+      1s,
+      () => run_command(archive_command),
+      _ => run_command("clean other.ink -o {place}"),
+    )
+
+    if operation == 160 { expect cleaning is none }  // So no operation was left out.
+    expect (cleaning?.exit_code == 0) == (read_file_bytes(place) == dot(2).0)
   })
 }
