@@ -3,6 +3,7 @@ part of main
 
 import cli
 import io
+import tasks
 import ./report { Status }
 
 // Returns the exit code.
@@ -75,15 +76,32 @@ fn archive_entry(entry: Entry, source: io.Folder, edit destination: Destination)
 }
 
 fn archive_file(name: Str, file: io.File, edit destination: Destination) -> Status {
-  bytes = page_bytes(name, file) else return :skipped
-  reading = agreed_reading(logged(name), bytes)
-  cleaned = clean_copy(logged(name), reading)
-  drawing = svg.drawing(reading.page)
-  destination.save_page(name, file.stat(), drawing, cleaned) catch Failure(failure) {
-    fail failure.about(logged(name))
+  // A page that's too large for memory, or crashes the old library, mustn't stop the others.
+  found = tasks.isolated(() => convert(name, file)) catch tasks.StopReport(stop) {
+    fail Failure {
+      exit_code: bad_path,
+      message: "{logged(name)}: {system.unquoted_line(stop.text())}",
+    }
   }
 
-  if reading.is_cut_short { :cut_short } else { :whole }
+  converted = found else return :skipped
+  destination.save_page(name, file.stat(), converted.drawing, converted.cleaned) catch Failure(e) {
+    fail e.about(logged(name))
+  }
+
+  converted.status
+}
+
+type Converted { status: Status, drawing: Text, cleaned: List<u8> }
+
+// Returns none if the file isn't a page.
+fn convert(name: Str, file: io.File) -> Converted? {
+  reading = agreed_reading(logged(name), try page_bytes(name, file))
+  Converted {
+    status: if reading.is_cut_short { :cut_short } else { :whole },
+    cleaned: clean_copy(logged(name), reading),
+    drawing: svg.drawing(reading.page),
+  }
 }
 
 // Returns none if the file isn't a page. If its start shows that it's damaged, the rest isn't read.

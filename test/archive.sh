@@ -85,8 +85,14 @@ cmp "lower-drawings/${half}a.ink.svg" sums.svg
 # Files that are too large for memory are judged by their start. These take no room on the disk.
 mkdir -p huge huge-kept/drawings
 cp "$sums" huge/z.ink
-truncate -s 200G huge/film huge/film.ink huge-kept/drawings/z.ink.svg
+truncate -s 1T huge/film huge/film.ink huge-kept/drawings/z.ink.svg
 expect_exit 1 "$PROGRAM" archive huge --out huge-kept
 expect_text out 'whole 1, cut short 0, damaged 1, failed 0, skipped 1'
 cmp huge-kept/drawings/z.ink.svg sums.svg
+
+# One that starts as a notebook does has to be read, and fails alone.
+printf INK1 1<> huge/film
+expect_exit 2 "$PROGRAM" archive huge --out huge-kept
+expect_text out 'whole 1, cut short 0, damaged 1, failed 1, skipped 0'
+expect_text err 'inkread: film: '
 rm -r huge
