@@ -8,6 +8,19 @@ import ./report { Status }
 
 // Returns the exit code.
 fn archive(from: cli.File, to: cli.File) -> u8 {
+  // Nothing is made until the system has said that the two folders are apart.
+  claim before Destination.open(path) {
+    path == to.path()
+      and io.is_within(to.path(), from.path()) returned false
+      and io.is_within(from.path(), to.path()) returned false
+  }
+
+  claim never uses Stdout except [archive_entries]
+  claim before archive_entries(entries, _, _) {
+    is_sent_to_kept_file(standard_output) returned false
+      and any Listing.of(_) returned listing { entries == listing.entries }
+  }
+
   folder = from.path()
   out = to.path()
   {
@@ -47,8 +60,23 @@ fn is_sent_to_kept_file(stream: Path, folder: Path, listing: Listing) -> Bool {
 
 // Goes on past a page that fails, and returns the highest exit code. Fails if it can't print.
 fn archive_entries(entries: [Entry], source: io.Folder, edit destination: Destination) -> u8 {
+  // The report has one line for each entry, and then the counts of those lines.
+  claim if succeeds {
+    any report.totals(statuses) returned totals {
+      statuses.size == entries.size and io.printed() == report_lines(entries, statuses) + totals
+    }
+  }
+
+  claim before report.line(name, status) {
+    if status is :whole | :cut_short {
+      any archive_file(archived, _, _) returned outcome { archived == name and outcome == status }
+    }
+  }
+
   var statuses = List<Status>(), exit_code: u8 = 0
-  for entry in entries {
+  for at, entry in entries {
+    invariant statuses.size == at and io.printed() == report_lines(entries, statuses)
+
     status = archive_entry(entry, source, edit destination) catch failure {
       exit_code = max(exit_code, failure.report())
       if failure.exit_code == bad_notebook { :damaged } else { :failed }
@@ -60,6 +88,12 @@ fn archive_entries(entries: [Entry], source: io.Folder, edit destination: Destin
 
   io.write_stdout(report.totals(statuses))
   exit_code
+}
+
+spec fn report_lines(entries: [Entry], statuses: [Status]) -> [u8] {
+  at = statuses.size - 1
+  entry = entries.get(at) else return []
+  report_lines(entries, statuses[..at]) + report.line(entry.name, statuses[at])
 }
 
 fn archive_entry(entry: Entry, source: io.Folder, edit destination: Destination) -> Status {
@@ -76,6 +110,16 @@ fn archive_entry(entry: Entry, source: io.Folder, edit destination: Destination)
 }
 
 fn archive_file(name: Str, file: io.File, edit destination: Destination) -> Status {
+  // A page only gets its status once both of its own files are saved.
+  claim if succeeds and result != :skipped {
+    any convert(_, opened) returned some(converted) {
+      opened.name == file.name
+        and result == converted.status
+        and Destination.save(name: "drawings/{name}.svg", bytes: converted.drawing) returned _
+        and Destination.save(name: "clean/{name}", bytes: converted.cleaned) returned _
+    }
+  }
+
   // A page that's too large for memory, or crashes the old library, mustn't stop the others.
   found = tasks.isolated(() => convert(name, file)) catch tasks.StopReport(stop) {
     fail Failure {
@@ -96,6 +140,20 @@ type Converted { status: Status, drawing: Text, cleaned: List<u8> }
 
 // Returns none if the file isn't a page.
 fn convert(name: Str, file: io.File) -> Converted? {
+  // Both readers find the same page in the whole file, and that's what is drawn and copied.
+  claim if succeeds and result is some(converted) {
+    any io.File.read_all(opened, _) returned contents {
+      opened.name == file.name
+        and page.read(contents) returns ours
+        and (any Old.read(given) returned found { given == contents and found == ours })
+        and converted.status == (if ours.is_cut_short { :cut_short } else { :whole })
+        and converted.drawing == svg.drawing(ours.page)
+        and any clean.record(original) returned recorded {
+          original == ours and converted.cleaned == recorded
+        }
+    }
+  }
+
   reading = agreed_reading(logged(name), try page_bytes(name, file))
   Converted {
     status: if reading.is_cut_short { :cut_short } else { :whole },

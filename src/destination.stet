@@ -11,6 +11,8 @@ import ./report
 type Destination { path: Path, folder: io.Folder, made_folders: Set<Text> = Set() }
 
 fn Destination.open(path: Path) -> Destination {
+  claim never uses files except [io.Folder.open_or_create]
+
   Destination { path, folder: io.Folder.open_or_create(path) }
 }
 
@@ -19,6 +21,22 @@ fn logged(name: Str) -> LogLine { system.unquoted_line(report.shown(name)) }
 
 // Saves the two files of the page that was read from `source`, unless either one is refused.
 fn Destination.save_page(edit self, name: Str, source: io.Stat, drawing: [u8], cleaned: [u8]) {
+  claim never uses files except [
+    files.read,
+    io.Folder.make_folders,
+    file_changes.with_uncommitted_file_in,
+    Destination.save,
+  ]
+  claim before Destination.save(_, place, bytes) {
+    (place == "drawings/{name}.svg" and bytes == drawing)
+      or (place == "clean/{name}" and bytes == cleaned)
+  }
+
+  claim before Destination.save(_, _, _) {
+    Destination.check_place(name: "drawings/{name}.svg", bytes: drawing) returned _
+      and Destination.check_place(name: "clean/{name}", bytes: cleaned) returned _
+  }
+
   // Saving a neighbour could take this page's copy for its own leftover, and remove it.
   if file_trees.is_unfinished(name.cut_last('/').1 else name) {
     fail Failure { exit_code: bad_path, message: "that name is for unfinished saves, so rename it" }
@@ -81,6 +99,34 @@ fn Destination.rehearse_save(self, name: Str) {
 }
 
 fn Destination.save(self, name: Str, bytes: [u8]) {
+  claim never uses files except [
+    files.read,
+    io.Folder.save,
+    io.Folder.sync,
+    io.update,
+    io.sync,
+    io.sync_parent,
+  ]
+
+  // main's claims say the same of io.update.
+  claim before io.Folder.save(_, saved, _, _, _) {
+    io.Folder.stat(path: saved) returned none
+      or any io.File.read_exact(file, at, size) returned start {
+        file.name == @folder.name_of(saved) and at == 0 and size == 4 and start != "INK1".bytes
+      }
+  }
+
+  // It only succeeds if its write did, or the file was read and held these bytes.
+  claim if succeeds {
+    io.Folder.save(path: name, data: bytes) returned _
+      or (any io.File.read_all(file, _) returned contents {
+        file.name == @folder.name_of(name) and contents == bytes
+      })
+      or (@path.inside(name) is some(path)
+        and (keep_notebook(bytes, path) returned _
+          or (save_in_turn(bytes, path) returned true and io.update(path) returned _)))
+  }
+
   if @check_place(name, bytes) {
     // The run that saved it may have been stopped before it reached the disk.
     @folder.sync(name)

@@ -48,6 +48,12 @@ claim before write(bytes, _, source) {
   }
 }
 
+claim before Destination.save_page(_, name, _, drawing, cleaned) {
+  any convert(source, _) returned some(converted) {
+    source == name and drawing == converted.drawing and cleaned == converted.cleaned
+  }
+}
+
 // Nothing is written over a path until the system has shown that there's no notebook there.
 claim before io.save_or_print(saved, _) {
   if saved is some(path) { found_no_notebook(path) }
