@@ -57,3 +57,9 @@ cmp expected exported
 head -c -1 large.ink > cut.ink
 "$PROGRAM" clean cut.ink --out cut-copy.ink
 head -c -10 copy.ink | cmp - cut-copy.ink
+
+mkdir tablets
+mv large.ink tablets
+"$PROGRAM" archive tablets --out kept
+cmp kept/drawings/large.ink.svg large.svg
+cmp kept/clean/large.ink copy.ink
