@@ -81,12 +81,18 @@ fn Destination.check_place(self, name: Str, bytes: [u8]) -> Bool {
 
 // Takes one level at a time, so that each is synced even if a run that was stopped made it.
 fn Destination.make_folders_above(edit self, name: Str) {
-  for at, byte in name.bytes {
-    if byte == '/' and not @made_folders.has(name[..at]) {
-      @folder.make_folders(name[..at])
-      @made_folders.add(name[..at])
-    }
+  (parent, _) = name.cut_last('/')
+  if @made_folders.has(parent) { return }
+
+  levels = parent.split('/').list()
+  @folder.make_folders(levels[0])
+  var folder = @folder.subfolder(levels[0])
+  for level in levels[1..] {
+    folder.make_folders(level)
+    folder = folder.subfolder(level)
   }
+
+  @made_folders.add(parent)
 }
 
 // Begins a save and drops it, to find a name that's too long or a place that's read-only.

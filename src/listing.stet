@@ -1,8 +1,11 @@
 // Finds all that's under a folder. io.walk won't do, since it can leave names out.
 part of main
 
+import file_details
+import file_trees
 import io
 import system
+import unix
 
 // An entry's name is its whole path below the folder.
 type Entry { name: Text, kind: EntryKind }
@@ -16,28 +19,36 @@ type Listing {
 // Fails only if the top folder can't be listed.
 fn Listing.of(top: io.Folder) -> Listing {
   var listing = Listing { entries: [], identities: Set() }
-  var waiting = listing.visit(top, "")
-  while waiting.pop() is some(name) {
-    waiting += listing.visit(top, name) catch e {
-      listing.entries.push(Entry { name, kind: :unreadable(e) })
-      continue
-    }
-  }
+  listing.add_identity(file_details.metadata_of(top))
+  file_trees.walk_in(top, found => {
+    name = system.decode_file_name(found.relative_path)
+    kind = listing.visit(found) catch e { EntryKind.unreadable(top.error(name, e.reason)) }
+    listing.entries.push(Entry { name, kind: kind else return :enter })
+    :skip
+  })
 
   listing.entries.sort_by(entry => system.raw_name_bytes(entry.name))
   listing
 }
 
-// Adds what has this name. If that's a folder, returns the names in it.
-fn Listing.visit(edit self, top: io.Folder, name: Str) -> List<Text> {
-  found = top.stat(name) else fail top.error(name, :missing)
-  @identities.add((found.device, found.inode))
-  if found.kind == :folder {
-    return top.list_names(name).map(child => if name.is_empty() { child } else { "{name}/{child}" })
+// Returns none for a folder. If that can't be listed, the walk comes back with the failure.
+fn Listing.visit(edit self, found: file_trees.WalkEntry) -> EntryKind? {
+  match found.event {
+    :leaving(..) => none
+    :failed(reason) => fail file_trees.error_at(found, reason)
+    :found(kind) => {
+      @add_identity(file_trees.metadata_of(found) else fail file_trees.error_at(found, :missing))
+      match kind {
+        :folder => none
+        :file => :ordinary
+        else => :special
+      }
+    }
   }
+}
 
-  @entries.push(Entry { name, kind: if found.kind == :file { :ordinary } else { :special } })
-  []
+fn Listing.add_identity(edit self, found: unix.Metadata) {
+  @identities.add((found.device, found.inode))
 }
 
 // Whether the path leads to something that was listed, even by a hard link or another mount.

@@ -22,7 +22,7 @@ test "a listing has each file once, in the order of its whole path's bytes" (cho
 
 test "a listing follows no link, and accounts for what it can't look at"
     with Fs, Disk, FileInfo, FileControl = FakeDisk.new() {
-  for name in ["top/closed/a", "top/closed/b", "top/shut/a", "top/shut/b", "outside/a"] {
+  for name in ["top/closed/a", "top/closed/b", "top/shut/a", "top/shut/b/c", "outside/a"] {
     Fs.write_file(name, "")
   }
 
