@@ -54,8 +54,10 @@ In each of these, the archive ticket clashes with a rule that must hold, and the
   the copy stays, and the next run adds the drawing. A failed page may leave empty folders.
 - A stopped run may leave a hidden `.saving~` file in DEST. The next save of that page removes it,
   and nothing else there is ever deleted.
-- A page fails if its name has no room for `.svg`, or if it's too large for memory. If a page
-  `a.ink` lies beside a folder `a.ink.svg`, their drawings clash, and the one that comes second fails.
+- A page fails with 2 if its name has no room for `.svg`, if it's too large for memory, or if it
+  crashes the old library. If a page `a.ink` lies beside a folder `a.ink.svg`, their drawings clash,
+  and the one that comes second fails.
 - In a folder that can be listed but not entered, each name gets a `failed` line.
-- A DEST that's a link to nothing is refused. Otherwise DEST is made even if there's no page.
+- A DEST that's a link to nothing is refused. Otherwise DEST is made even if there's no page. A DEST
+  that's a link in FOLDER is judged by where it leads, and a FOLDER that's a link in DEST is refused.
 - `archive` stops with 2 if its report can't be written, even after a page that called for 3.

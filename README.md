@@ -10,10 +10,12 @@ Building it needs a C compiler. Ship the whole of out/.
     out/inkread export samples/sums.ink --out /tmp/sums.svg
     out/inkread clean samples/sums.ink --out /tmp/clean.ink
     out/inkread compare samples/sums.ink /tmp/clean.ink
+    out/inkread archive samples --out /tmp/kept
 
 - `export` draws the page as an A4 SVG, with a group for each layer. Without `--out`, it prints it.
 - `clean` has the old recorder write a file with the same strokes and none of the history.
 - `compare` checks that the old reader finds the same strokes, pens and points in each file.
+- `archive` does all three for every page under a folder, as described below.
 
 `--out` never replaces the input or another notebook, which is any ordinary file that begins with
 `INK1`: whole, cut short or damaged, by any name or link. Both are refused with 2, and so is an
@@ -26,7 +28,35 @@ copy has no closing record, so it's cut short too, and gives the same warning.
 
 The exit code is 1 for a damaged file, 2 for a wrong argument or a file that can't be read or saved,
 and 3 if the readers differ or a clean copy reads back wrong. If the old library runs out of memory,
-the command stops with 101, and saves nothing.
+`compare` and `clean` stop with 101, and save nothing.
+
+## Archiving a folder
+`archive FOLDER --out DEST` looks at everything under FOLDER, hidden files too. A page is an ordinary
+file that begins with `INK1`, or whose name ends in `.ink` in any letter case. If both readers agree
+on the page at PATH, it saves `DEST/drawings/PATH.svg` and `DEST/clean/PATH`, by the rules above.
+Neither is written if either place is refused, isn't an ordinary file, or lies behind a link below
+DEST. It's safe to run again, and that finishes a run that was stopped.
+
+It prints `PATH: STATUS` for everything but folders, sorted by PATH's bytes, and then the counts.
+
+| Status | Meaning | Exit code |
+|-|-|-|
+| `whole`, `cut short` | Both files are in place. | 0 |
+| `damaged` | Nothing was saved. | 1 |
+| `failed` | It couldn't be read or saved, or it's a folder that couldn't be listed. | 2 |
+| `failed` | The readers differ, or its copy reads back wrong. | 3 |
+| `skipped` | It isn't a page. Links, pipes and devices are never followed or opened. | 0 |
+
+Standard error has the reason for each damaged or failed line, and the highest code is the run's.
+It stops with 2 if the report can't be written. A report without its counts is unfinished.
+
+Names are printed as they are, with two exceptions. A backslash is doubled. Each byte of a control
+character, a line or paragraph separator or a text direction mark, and each byte that isn't UTF-8, is
+shown as `\x` and two hex digits. So a line break is `\x0a`. The saved files keep the real names.
+
+It refuses with 2, and makes nothing, if FOLDER can't be listed, if DEST isn't a folder, if one lies
+within the other, or if standard output or standard error goes to a notebook or a file under FOLDER.
+For standard error there's no message, since that would change the file.
 
 ## Limits
 - No file from a real tablet has been tried. The format in FORMAT.md is this project's own.
@@ -34,6 +64,8 @@ the command stops with 101, and saves nothing.
   power cut can leave.
 - Whole records that were lost from a file's middle can't be noticed. Such a file reads as whole,
   with any ink that those records took back.
+- `archive` can miss that FOLDER and DEST overlap if one disk is mounted in two places, and they're
+  named through different mounts.
 
 ## The old library
 legacy/ has the notebook's C recorder and page reader, which inkread calls in a sandbox. FORMAT.md
@@ -76,11 +108,22 @@ From the page to what's saved:
 - `compare` finds no difference exactly when the two readings are equal, and accepts a file only if
   both readers find the same in its bytes. It only passes a list of files if it accepted them all.
 
+In an archive:
+- A finished report has exactly one line for each entry that the search found, and its five counts
+  are those of the lines. No name puts a line feed inside its line. The search is only tested.
+- A page is only reported as whole or cut short if both readers found the same in its file, and its
+  own drawing and clean copy were each saved in their places, or read there. That they stay there
+  while the other pages are saved is only tested.
+- No other file is saved, and neither of a page's files until both places have been checked. As with
+  `--out`, nothing is saved until the system has shown that there's no notebook there.
+- Nothing is made until the system has said that neither FOLDER nor DEST lies within the other. That
+  no link below DEST leads a save back into FOLDER is only tested.
+
 ## What's checked as it runs
 - Every clean copy is read back by both readers before it's saved. It's proved that a copy which
   passes has the same page and no action but draws, and is cut short exactly when its original is.
   That the old recorder's copies do pass is only tested.
-- `compare` checks that the readers agree on your own files.
+- `compare` and `archive` check that the readers agree on your own files.
 
 ## What's only tested
 - **The C code.** Nothing is proved about it, so that both readers agree is only tested: on random
@@ -94,6 +137,9 @@ From the page to what's saved:
   the disk or the screen, the messages and exit codes, and that an output is whole or absent after a
   crash. It also covers knowing the input or another notebook by another name, such as a link, that
   other files are still replaced, and that two runs which save to one file do take turns.
+- **The rest of `archive`.** That covers finding and sorting every file, telling pages from other
+  files, which places and streams are refused, and runs that are stopped or run at once. Files and
+  folders that can't be read are only tested on a simulated disk.
 
 No test opens a drawing in an SVG viewer. Tests read its layers, pens and points back from its text.
 
@@ -103,3 +149,7 @@ under 2 seconds and about 70 MB. Comparing it takes about 9 seconds, most of the
 The time grows with the ink multiplied by the erasures and moves, so other pages can be much slower.
 20,000 dots and as many erasures take about 10 seconds to export, and one stroke of a million points
 with 2,000 erasures near it takes about 30.
+
+Archiving the 10,000 pages in test/many.sh, of 625 points each, takes about 7 seconds and 6 MB, and
+a second run 3 seconds. Each file is synced, which took 0.1 ms here, so a slower disk takes longer.
+Memory grows with the number of names and with the largest page, but not with the total ink.
