@@ -138,8 +138,8 @@ In an archive:
   crash. It also covers knowing the input or another notebook by another name, such as a link, that
   other files are still replaced, and that two runs which save to one file do take turns.
 - **The rest of `archive`.** That covers finding and sorting every file, telling pages from other
-  files, which places and streams are refused, and runs that are stopped or run at once. Files and
-  folders that can't be read are only tested on a simulated disk.
+  files, which places and streams are refused, a line's wording, and runs that are stopped or run at
+  once. Files and folders that can't be read are only tested on a simulated disk.
 
 No test opens a drawing in an SVG viewer. Tests read its layers, pens and points back from its text.
 

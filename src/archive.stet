@@ -63,19 +63,16 @@ fn archive_entries(entries: [Entry], source: io.Folder, edit destination: Destin
   // The report has one line for each entry, and then the counts of those lines.
   claim if succeeds {
     any report.totals(statuses) returned totals {
-      statuses.size == entries.size and io.printed() == report_lines(entries, statuses) + totals
-    }
-  }
-
-  claim before report.line(name, status) {
-    if status is :whole | :cut_short {
-      any archive_file(archived, _, _) returned outcome { archived == name and outcome == status }
+      statuses.size == entries.size
+        and io.printed() == report_lines(entries, statuses) + totals
+        and every i, status in statuses { is_earned(status, entries[i].name, source) }
     }
   }
 
   var statuses = List<Status>(), exit_code: u8 = 0
   for at, entry in entries {
     invariant statuses.size == at and io.printed() == report_lines(entries, statuses)
+    invariant every i, status in statuses { is_earned(status, entries[i].name, source) }
 
     status = archive_entry(entry, source, edit destination) catch failure {
       exit_code = max(exit_code, failure.report())
@@ -88,6 +85,15 @@ fn archive_entries(entries: [Entry], source: io.Folder, edit destination: Destin
 
   io.write_stdout(report.totals(statuses))
   exit_code
+}
+
+// A page is only whole or cut short if that came of archiving its own file.
+spec fn is_earned(status: Status, name: Str, source: io.Folder) -> Bool {
+  if status is :whole | :cut_short {
+    any archive_file(archived, file, _) returned outcome {
+      archived == name and file.name == source.name_of(name) and outcome == status
+    }
+  }
 }
 
 spec fn report_lines(entries: [Entry], statuses: [Status]) -> [u8] {

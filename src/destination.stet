@@ -114,6 +114,9 @@ fn Destination.save(self, name: Str, bytes: [u8]) {
     io.sync_parent,
   ]
 
+  claim before io.Folder.save(_, saved, contents, _, _) { saved == name and contents == bytes }
+  claim before io.update(saved, _, _, _) { saved == @path.inside(name) }
+
   // main's claims say the same of io.update.
   claim before io.Folder.save(_, saved, _, _, _) {
     io.Folder.stat(path: saved) returned none
