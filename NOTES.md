@@ -1,13 +1,13 @@
 # Notes
 
 ## Open questions
-In each of these, the archive ticket clashes with a rule that must hold, and the rule was kept.
-- Is it right that `archive` exits with 2 and no message if standard error is a file under FOLDER or
-  a notebook, as after `> FOLDER/report.txt 2>&1`? Even the refusal would change that file (rule
-  12). It also refuses to print its report into a notebook, which could be one of DEST's.
-- Is it right that a page is `failed` if it's named like the hidden file of an unfinished save, such
-  as `.a.ink.0123456789abcdef.saving~`? Saving a.ink beside its copy could remove that copy (rule
-  11). Once it's renamed, it's archived.
+Without `.ink`, two pages can need one name for different drawings. In both of these cases, the
+drawing that's there stays, and the page that would replace it is `failed`.
+- Is that right for pages such as `p1`, `p1.INK` and `p1.ink` in one folder, which all need `p1.svg`?
+  Otherwise a page that was reported as whole would have another's drawing (rule 11), whether it was
+  archived by this run or an earlier one. Once the failed page is renamed, it's archived.
+- Is it right for `p1.ink.ink`, if an earlier run saved the drawing of `p1.ink` as `p1.ink.svg`?
+  Replacing that would delete a drawing under its long name. Once that's moved, the page is archived.
 
 ## Rules that must always hold
 1. Ink that I erased never appears in an export, and erasing takes only what the eraser touched.
@@ -24,6 +24,8 @@ In each of these, the archive ticket clashes with a rule that must hold, and the
 11. A page is reported as whole or cut short only if both readers agree on it, and its own drawing
     and clean copy are both in DEST.
 12. Archiving changes nothing under FOLDER, and no notebook that's already in DEST.
+13. An archive's report and clean copies use each page's full name.
+14. Running the same archive again gives the same report and the same files.
 
 ## Other rules
 - FORMAT.md is the format, and it doesn't change. It says what each action does, and which files
@@ -50,12 +52,15 @@ In each of these, the archive ticket clashes with a rule that must hold, and the
   letter case. It follows no link below FOLDER or DEST.
 - Neither of a page's files is written if either place holds a different notebook, an unreadable
   file, anything but an ordinary file or a hard link to the page itself, or lies behind a link.
+- A file counts as another page's drawing only if it's exactly the drawing of that page's clean copy
+  in DEST. If that copy can't be read, the page that needs the place fails.
 - A page's copy is saved before its drawing. If the disk fails or the run is stopped between them,
-  the copy stays, and the next run adds the drawing. A failed page may leave empty folders.
+  the copy stays, and the next run adds the drawing. The copy also stays if the page fails because
+  another run took its drawing's place meanwhile. A failed page may leave empty folders.
 - A stopped run may leave a hidden `.saving~` file in DEST. The next save of that page removes it,
   and nothing else there is ever deleted.
-- A page fails with 2 if its name has no room for `.svg`, if it's too large for memory, or if it
-  crashes the old library. If a page `a.ink` lies beside a folder `a.ink.svg`, their drawings clash,
+- A page fails with 2 if its drawing's name is too long, if it's too large for memory, or if it
+  crashes the old library. If a page `a.ink` lies beside a folder `a.svg`, their drawings clash,
   and the one that comes second fails.
 - In a folder that can be listed but not entered, each name gets a `failed` line.
 - A DEST that's a link to nothing is refused. Otherwise DEST is made even if there's no page. A DEST
