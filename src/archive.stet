@@ -4,6 +4,7 @@ part of main
 import cli
 import io
 import tasks
+import ./places
 import ./report { Status }
 
 // Returns the exit code.
@@ -121,7 +122,7 @@ fn archive_file(name: Str, file: io.File, edit destination: Destination) -> Stat
     any convert(_, opened) returned some(converted) {
       opened.name == file.name
         and result == converted.status
-        and Destination.save(name: "drawings/{name}.svg", bytes: converted.drawing) returned _
+        and Destination.save(name: places.drawing(name), bytes: converted.drawing) returned _
         and Destination.save(name: "clean/{name}", bytes: converted.cleaned) returned _
     }
   }

@@ -5,6 +5,7 @@ import file_changes
 import file_trees
 import io
 import system
+import ./places
 import ./report
 
 // `folder` follows no link, and `path` is for taking turns with other runs.
@@ -28,12 +29,12 @@ fn Destination.save_page(edit self, name: Str, source: io.Stat, drawing: [u8], c
     Destination.save,
   ]
   claim before Destination.save(_, place, bytes) {
-    (place == "drawings/{name}.svg" and bytes == drawing)
+    (place == places.drawing(name) and bytes == drawing)
       or (place == "clean/{name}" and bytes == cleaned)
   }
 
   claim before Destination.save(_, _, _) {
-    Destination.check_place(name: "drawings/{name}.svg", bytes: drawing) returned _
+    Destination.check_place(name: places.drawing(name), bytes: drawing) returned _
       and Destination.check_place(name: "clean/{name}", bytes: cleaned) returned _
   }
 
@@ -42,7 +43,7 @@ fn Destination.save_page(edit self, name: Str, source: io.Stat, drawing: [u8], c
     fail Failure { exit_code: bad_path, message: "that name is for unfinished saves, so rename it" }
   }
 
-  drawing_name = "drawings/{name}.svg"
+  drawing_name = places.drawing(name)
   copy_name = "clean/{name}"
   @check_not_source(drawing_name, source)
   @check_not_source(copy_name, source)
