@@ -129,10 +129,7 @@ fn archive_file(name: Str, file: io.File, edit destination: Destination) -> Stat
 
   // A page that's too large for memory, or crashes the old library, mustn't stop the others.
   found = tasks.isolated(() => convert(name, file)) catch tasks.StopReport(stop) {
-    fail Failure {
-      exit_code: bad_path,
-      message: "{logged(name)}: {system.unquoted_line(stop.text())}",
-    }
+    fail Failure.of_stop(logged(name), stop)
   }
 
   converted = found else return :skipped
@@ -176,6 +173,10 @@ fn page_bytes(name: Str, file: io.File) -> List<u8>? {
   if not name.lower_ascii().ends_with(".ink") { return none }
 
   start else file.read_all()
+}
+
+fn Failure.of_stop(name: LogLine, stop: tasks.StopReport) -> Failure {
+  Failure { exit_code: bad_path, message: "{name}: {system.unquoted_line(stop.text())}" }
 }
 
 fn Failure.about(self, name: LogLine) -> Failure {

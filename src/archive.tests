@@ -68,7 +68,7 @@ test "archive goes on past damage, and replaces an older drawing" with scenarios
     ("tablets/a.ink", "INK1 torn"),
     ("tablets/b.ink", "not ink at all"),
     ("tablets/c.ink", "INK1"),
-    ("kept/drawings/c.ink.svg", "<svg>an older drawing</svg>\n"),
+    ("kept/drawings/c.svg", "<svg>an older drawing</svg>\n"),
   ]
 
   with_files(files, () => {
@@ -81,39 +81,133 @@ test "archive goes on past damage, and replaces an older drawing" with scenarios
     }
 
     expect tree("kept").map(entry => entry.0)
-      == ["clean", "clean/c.ink", "drawings", "drawings/c.ink.svg"]
-    expect read_file("kept/drawings/c.ink.svg") == run_command("export tablets/c.ink").stdout
+      == ["clean", "clean/c.ink", "drawings", "drawings/c.svg"]
+    expect read_file("kept/drawings/c.svg") == run_command("export tablets/c.ink").stdout
   })
 }
 
-test "archive keeps the notebooks that are there, and its copies can be archived" with scenarios {
-  files: List<(Str, Str)> = [
+fn files_with_notebook_at(place: Str) -> List<(Str, Str)> {
+  [
     ("tablets/a.ink", "INK1"),
     ("tablets/b.ink", "INK1"),
     ("tablets/c.ink", "INK1 torn"),
     ("tablets/d.ink", "INK1D"),
     ("kept/clean/a.ink", "INK1D"),
-    ("kept/drawings/b.ink.svg", "INK1"),
+    (place, "INK1"),
     ("kept/clean/d.ink", "INK1"),
   ]
+}
 
-  with_files(files, () => {
+test "archive keeps the notebooks that are there, and its copies can be archived" with scenarios {
+  with_files(files_with_notebook_at("kept/drawings/b.svg"), () => {
     before = tree("kept/clean")
     expect run_command(archive_command) == CommandResult {
       exit_code: 2,
       stdout: "a.ink: failed\nb.ink: failed\nc.ink: damaged\nd.ink: cut short\n"
         + "whole 0, cut short 1, damaged 1, failed 2, skipped 0\n",
       stderr: notebook_refusal("a.ink: kept/clean/a.ink").stderr
-        + notebook_refusal("b.ink: kept/drawings/b.ink.svg").stderr
+        + notebook_refusal("b.ink: kept/drawings/b.svg").stderr
         + "inkread: c.ink: {torn_message}",
     }
 
-    expect tree("kept/clean") == before and read_file("kept/drawings/b.ink.svg") == "INK1"
-    expect read_file("kept/drawings/a.ink.svg") is none
+    expect tree("kept/clean") == before and read_file("kept/drawings/b.svg") == "INK1"
+    expect read_file("kept/drawings/a.svg") is none
     expect run_command("archive kept/clean --out second") == CommandResult {
       stdout: "a.ink: cut short\nd.ink: cut short\n"
         + "whole 0, cut short 2, damaged 0, failed 0, skipped 0\n",
     }
+  })
+}
+
+test "drawings drop .ink, and the report and the copies keep it" with scenarios {
+  files: List<(Str, Str)> = [
+    ("tablets/4b/p1.ink", "INK1"),
+    ("tablets/4b/P2.INK", ""),
+    ("tablets/4b/week.2.ink", "INK1D"),
+    ("tablets/4b/p3.ink.bak", "INK1"),
+    ("tablets/4b/.ink", "INK1"),
+    ("tablets/term.ink/sums.ink", "INK1"),
+  ]
+
+  with_files(files, () => {
+    stdout = """
+      4b/.ink: cut short
+      4b/P2.INK: cut short
+      4b/p1.ink: cut short
+      4b/p3.ink.bak: cut short
+      4b/week.2.ink: cut short
+      term.ink/sums.ink: cut short
+      whole 0, cut short 6, damaged 0, failed 0, skipped 0
+
+      """
+
+    for command in [archive_command, archive_command, "archive kept/clean --out third"] {
+      expect run_command(command) == CommandResult { stdout }
+    }
+
+    drawings = """
+      4b/.ink.svg: skipped
+      4b/P2.svg: skipped
+      4b/p1.svg: skipped
+      4b/p3.ink.bak.svg: skipped
+      4b/week.2.svg: skipped
+      term.ink/sums.svg: skipped
+      whole 0, cut short 0, damaged 0, failed 0, skipped 6
+
+      """
+
+    expect run_command("archive kept/drawings --out second") == CommandResult { stdout: drawings }
+  })
+}
+
+test "the rules for saving apply at a drawing's short name" with scenarios {
+  older = "<svg>an older drawing</svg>\n"
+  files: List<(Str, Str)> = [
+    ("tablets/a.ink", "INK1"),
+    ("tablets/b.ink", "INK1"),
+    ("tablets/c.ink", "INK1"),
+    ("kept/drawings/a.svg", "INK1D"),
+    ("kept/drawings/b.svg", older),
+    ("kept/drawings/c.ink.svg", older),
+  ]
+
+  with_files(files, () => {
+    expect run_command(archive_command) == CommandResult {
+      ..notebook_refusal("a.ink: kept/drawings/a.svg"),
+      stdout: "a.ink: failed\nb.ink: cut short\nc.ink: cut short\n"
+        + "whole 0, cut short 2, damaged 0, failed 1, skipped 0\n",
+    }
+
+    expect read_file("kept/drawings/c.ink.svg") == older
+    expect run_command("archive kept/drawings --out second") == CommandResult {
+      stdout: "a.svg: cut short\nb.svg: skipped\nc.ink.svg: skipped\nc.svg: skipped\n"
+        + "whole 0, cut short 1, damaged 0, failed 0, skipped 3\n",
+    }
+  })
+}
+
+test "a notebook at a drawing's long name is no obstacle" with scenarios {
+  with_files(files_with_notebook_at("kept/drawings/b.ink.svg"), () => {
+    expect run_command(archive_command) == CommandResult {
+      exit_code: 2,
+      stdout: "a.ink: failed\nb.ink: cut short\nc.ink: damaged\nd.ink: cut short\n"
+        + "whole 0, cut short 2, damaged 1, failed 1, skipped 0\n",
+      stderr: notebook_refusal("a.ink: kept/clean/a.ink").stderr + "inkread: c.ink: {torn_message}",
+    }
+
+    expect read_file("kept/drawings/b.ink.svg") == "INK1"
+    expect run_command("archive kept/clean --out second") == CommandResult {
+      stdout: "a.ink: cut short\nb.ink: cut short\nd.ink: cut short\n"
+        + "whole 0, cut short 3, damaged 0, failed 0, skipped 0\n",
+    }
+  })
+}
+
+test "export saves under exactly the name that it's given" with scenarios {
+  out = each("b.ink", "b.ink.svg")
+  with_files([("work/a.ink", "INK1")], () => {
+    expect run_command("export work/a.ink --out work/{out}").exit_code == 0
+    expect tree("work").map(entry => entry.0) == ["a.ink", out]
   })
 }
 
@@ -129,8 +223,8 @@ test "archive saves just what export and clean give" (seed: u64, cut: u8) with s
     }
 
     expect tree("tablets") == before
-    for i, name in ["4b/whole", "cut.Ink"] {
-      expect read_file("kept/drawings/{name}.svg") == run_command("export tablets/{name}").stdout
+    for i, (name, drawn) in [("4b/whole", "4b/whole.svg"), ("cut.Ink", "cut.svg")] {
+      expect read_file("kept/drawings/{drawn}") == run_command("export tablets/{name}").stdout
       expect run_command("clean tablets/{name} -o copy{i}").exit_code == 0
       expect read_file_bytes("kept/clean/{name}") == read_file_bytes("copy{i}")
     }
@@ -229,10 +323,10 @@ test "an empty folder has only its counts" with scenarios {
 }
 
 test "if a drawing has the name of a folder of pages, the second one fails" with scenarios {
-  with_files([("tablets/a.ink", ""), ("tablets/a.ink.svg/b.ink", "")], () => {
+  with_files([("tablets/a.ink", ""), ("tablets/a.svg/b.ink", "")], () => {
     for _ in 0..2 {
       expect run_command(archive_command).stdout
-        == "a.ink: cut short\na.ink.svg/b.ink: failed\n"
+        == "a.ink: cut short\na.svg/b.ink: failed\n"
           + "whole 0, cut short 1, damaged 0, failed 1, skipped 0\n"
       expect tree("kept/clean").map(entry => entry.0) == ["a.ink"]
     }
@@ -245,8 +339,104 @@ fn dot(x: ink.X) -> (List<u8>, Text) {
   (Old.record(actions), svg.drawing(page.replay(actions)))
 }
 
+test "if two pages need one place for different drawings, the second one fails" with scenarios {
+  (first, second, drawn) = each(
+    ("a.INK", "a.ink", "a.svg"),
+    ("4b/a", "4b/a.ink", "4b/a.svg"),
+    (".ink", ".ink.ink", ".ink.svg"),
+    ("..Ink", "..inK", "..svg"),
+    ("...Ink", "...inK", "...svg"),
+  )
+
+  with_files([], () => {
+    write_file("tablets/{first}", dot(1).0)
+    write_file("tablets/{second}", dot(2).0)
+    outcome = CommandResult {
+      exit_code: 2,
+      stdout: "{first}: whole\n{second}: failed\n"
+        + "whole 1, cut short 0, damaged 0, failed 1, skipped 0\n",
+      stderr: "inkread: {second}: kept/drawings/{drawn}: "
+        + "that's the drawing of {first}, so it isn't replaced\n",
+    }
+
+    expect run_command(archive_command) == outcome
+    expect read_file("kept/drawings/{drawn}") == dot(1).1
+    expect read_file_bytes("kept/clean/{second}") is none
+    before = tree(".")
+    expect run_command(archive_command) == outcome and tree(".") == before
+  })
+}
+
+test "pages that look the same share a drawing, and other files don't take its place"
+    with scenarios {
+  files: List<(Str, Str)> = [
+    ("tablets/a", "not a page"),
+    ("tablets/a.INK", "INK1 torn"),
+    ("kept/clean/a.INk", "INK1 torn"),
+    ("tablets/a.Ink", "INK1"),
+    ("tablets/a.ink", "INK1D"),
+    ("kept/drawings/a.svg", "older"),
+  ]
+
+  with_files(files, () => {
+    write_file("tablets/a.INk", dot(1).0)
+    for _ in 0..2 {
+      expect run_command(archive_command).stdout
+        == "a: skipped\na.INK: damaged\na.INk: failed\na.Ink: cut short\na.ink: cut short\n"
+          + "whole 0, cut short 2, damaged 1, failed 1, skipped 1\n"
+      expect read_file("kept/drawings/a.svg") == run_command("export tablets/a.ink").stdout
+    }
+  })
+}
+
+test "every page that's reported as whole keeps its own files, as more pages arrive" (
+  choices: [(u8, Bool); 4],
+) with scenarios {
+  names = [
+    ("a", "a"),
+    ("a.INK", "a"),
+    ("a.ink", "a"),
+    ("a.ink.ink", "a.ink"),
+    ("a.svg/b", "a.svg/b"),
+  ]
+  with_files([], () => {
+    var archived = List<(Str, Str, ink.X)>()
+    for run, (choice, is_left) in choices {
+      (name, drawn) = names[choice % 5]
+      x: ink.X = if is_left { 1 } else { 2 }
+      write_file("from{run % 2}/{name}", dot(x).0)
+      command = "archive from{run % 2} -o kept"
+      outcome = run_command(command)
+      if outcome.stdout.lines().has("{name}: whole") { archived.push((name, drawn, x)) }
+
+      before = tree("kept")
+      expect run_command(command) == outcome and tree("kept") == before
+    }
+
+    expect not archived.is_empty()
+    for (name, drawn, x) in archived {
+      expect read_file_bytes("kept/clean/{name}") == dot(x).0
+      expect read_file("kept/drawings/{drawn}.svg") == dot(x).1
+    }
+  })
+}
+
+test "a drawing under its long name stays, even if another page needs that name" with scenarios {
+  with_files([("kept/drawings/a.ink.svg", dot(1).1)], () => {
+    for name in ["tablets/a.ink", "kept/clean/a.ink"] { write_file(name, dot(1).0) }
+    write_file("tablets/a.ink.ink", dot(2).0)
+    expect run_command(archive_command).stdout
+      == "a.ink: whole\na.ink.ink: failed\nwhole 1, cut short 0, damaged 0, failed 1, skipped 0\n"
+    for name in ["a.svg", "a.ink.svg"] { expect read_file("kept/drawings/{name}") == dot(1).1 }
+
+    scenarios.remove_file("kept/drawings/a.ink.svg")
+    expect run_command(archive_command).exit_code == 0
+    expect read_file("kept/drawings/a.ink.svg") == dot(2).1
+  })
+}
+
 const copy_place = "kept/clean/4b/a.ink"
-const drawing_place = "kept/drawings/4b/a.ink.svg"
+const drawing_place = "kept/drawings/4b/a.svg"
 const one_whole = "4b/a.ink: whole\nwhole 1, cut short 0, damaged 0, failed 0, skipped 0\n"
 
 test "whatever stops a run, no file is half written, and the next run finishes" with scenarios {

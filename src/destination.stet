@@ -5,6 +5,7 @@ import file_changes
 import file_trees
 import io
 import system
+import tasks
 import ./places
 import ./report
 
@@ -49,6 +50,7 @@ fn Destination.save_page(edit self, name: Str, source: io.Stat, drawing: [u8], c
   @check_not_source(copy_name, source)
   has_drawing = @check_place(drawing_name, drawing)
   _ = @check_place(copy_name, cleaned)
+  if not has_drawing { @check_not_taken(drawing_name, drawing) }
 
   @make_folders_above(drawing_name)
   if not has_drawing { @rehearse_save(drawing_name) }
@@ -72,12 +74,52 @@ fn Destination.check_place(self, name: Str, bytes: [u8]) -> Bool {
   if found.kind != :file { fail @folder.error(name, :not_file) }
 
   file = @folder.open(name)
-  if file.size() == bytes.size and file.read_all() == bytes { return true }
+  if holds(file, bytes) { return true }
   if file.read_exact(0, format.magic.size) == format.magic {
     fail Failure.of_notebook(logged(@folder.name_of(name)))
   }
 
   false
+}
+
+// Fails if these bytes would replace the drawing of a page that this or any other run has archived.
+// Asking the disk for each copy also finds the pages that only clash where letter case is ignored.
+fn Destination.check_not_taken(self, place: Str, bytes: [u8]) {
+  if @folder.stat(place) is none { return }
+
+  file = @folder.open(place)
+  for name in places.pages_drawn_at(place) {
+    theirs = @draw_copy("clean/{name}") else continue
+    if theirs != bytes and holds(file, theirs) {
+      fail Failure {
+        exit_code: bad_path,
+        message: "{logged(file.name)}: that's the drawing of {logged(name)}, so it isn't replaced",
+      }
+    }
+  }
+}
+
+// Returns none if there's no notebook there, or a damaged one.
+fn Destination.draw_copy(self, name: Str) -> List<u8>? {
+  // For ..svg, one of the pages would be named by a lone dot, which no file can be.
+  found = @folder.stat(name) catch io.Error { reason: :invalid, .. } { none }
+  if found?.kind != :file { return none }
+
+  file = @folder.open(name)
+  if file.read_exact(0, format.magic.size) != format.magic { return none }
+
+  // A copy that's too large for memory mustn't stop the other pages.
+  tasks.isolated(() => {
+    reading = page.read(file.read_all()) catch Damage(_) { return none }
+    some(svg.drawing(reading.page).into_bytes())
+  }) catch tasks.StopReport(stop) {
+    fail Failure.of_stop(logged(file.name), stop)
+  }
+}
+
+// A file of another size isn't read.
+fn holds(file: io.File, bytes: [u8]) -> Bool {
+  file.size() == bytes.size and file.read_all() == bytes
 }
 
 // Takes one level at a time, so that each is synced even if a run that was stopped made it.

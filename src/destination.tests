@@ -2,7 +2,7 @@ import file_details
 import system { FakeDisk }
 import ./helpers { here }
 
-const drawing_place = "kept/drawings/4b/a.ink.svg"
+const drawing_place = "kept/drawings/4b/a.svg"
 const copy_place = "kept/clean/4b/a.ink"
 
 fn save_sample(name: Str = "4b/a.ink") {
@@ -101,4 +101,38 @@ test "a name that can't be kept saves nothing"
 
   save_sample("a".repeat(251))
   expect kept_entries().size == 2
+
+  save_sample("b".repeat(251) + ".ink")
+  expect kept_entries().size == 4
+}
+
+fn keep_blank_page(copy_name: Str, drawing_name: Str) {
+  for (name, contents) in [(copy_name, "INK1"), (drawing_name, svg.drawing(page.replay([]))[..])] {
+    io.make_folders(here(name.cut_last('/').0))
+    io.save(here(name), contents)
+  }
+}
+
+test "drawings whose names differ in case clash only if the disk ignores it"
+    with Fs, Disk, FileInfo, FileControl = FakeDisk.new() {
+  ignores_case = each(false, true)
+  Fs.ignores_case = ignores_case
+  keep_blank_page("kept/clean/4b/A", "kept/drawings/4b/A.svg")
+  before = kept_entries()
+  if ignores_case {
+    expect save_sample() fails Failure { exit_code: 2, .. }
+    expect kept_entries() == before
+  } else {
+    save_sample()
+    expect kept_entries().size == 4
+  }
+}
+
+test "a drawing stays if the copy that it may belong to can't be read"
+    with Fs, Disk, FileInfo, FileControl = FakeDisk.new() {
+  keep_blank_page("kept/clean/4b/a", drawing_place)
+  file_details.chmod("kept/clean/4b/a", 0o200)
+  before = kept_entries()
+  expect save_sample() fails io.Error { reason: :denied, .. }
+  expect kept_entries() == before
 }

@@ -80,19 +80,27 @@ mv "deep-kept/clean/${half}lower" lower-clean
 mv "deep-kept/drawings/${half}lower" lower-drawings
 mv "deep/${half}lower" lower
 cmp "lower-clean/${half}a.ink" copy.ink
-cmp "lower-drawings/${half}a.ink.svg" sums.svg
+cmp "lower-drawings/${half}a.svg" sums.svg
 
 # Files that are too large for memory are judged by their start. These take no room on the disk.
 mkdir -p huge huge-kept/drawings
 cp "$sums" huge/z.ink
-truncate -s 1T huge/film huge/film.ink huge-kept/drawings/z.ink.svg
+truncate -s 1T huge/film huge/film.ink huge-kept/drawings/z.svg
 expect_exit 1 "$PROGRAM" archive huge --out huge-kept
 expect_text out 'whole 1, cut short 0, damaged 1, failed 0, skipped 1'
-cmp huge-kept/drawings/z.ink.svg sums.svg
+cmp huge-kept/drawings/z.svg sums.svg
 
 # One that starts as a notebook does has to be read, and fails alone.
 printf INK1 1<> huge/film
 expect_exit 2 "$PROGRAM" archive huge --out huge-kept
 expect_text out 'whole 1, cut short 0, damaged 1, failed 1, skipped 0'
 expect_text err 'inkread: film: '
-rm -r huge
+
+# So does a page whose drawing's place may belong to a copy of that size.
+mv huge/film huge-kept/clean/a
+cp "$sums" huge/a.ink
+echo older > huge-kept/drawings/a.svg
+expect_exit 2 "$PROGRAM" archive huge --out huge-kept
+expect_text out 'whole 1, cut short 0, damaged 1, failed 1, skipped 0'
+expect_text err 'inkread: a.ink: huge-kept/clean/a: '
+rm -r huge huge-kept

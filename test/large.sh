@@ -61,5 +61,5 @@ head -c -10 copy.ink | cmp - cut-copy.ink
 mkdir tablets
 mv large.ink tablets
 "$PROGRAM" archive tablets --out kept
-cmp kept/drawings/large.ink.svg large.svg
+cmp kept/drawings/large.svg large.svg
 cmp kept/clean/large.ink copy.ink

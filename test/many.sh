@@ -14,7 +14,7 @@ fill() {
 }
 fill tablets sums.ink .ink
 fill expected/clean copy.ink .ink
-fill expected/drawings sums.svg .ink.svg
+fill expected/drawings sums.svg .svg
 
 # The report doesn't fit in a pipe, so this run can't finish before it's killed.
 mkfifo lines
