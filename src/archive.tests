@@ -471,12 +471,33 @@ test "two archives at once act as if one ran after the other" with scenarios {
   })
 }
 
+test "of two archives at once that need one drawing's place, just one gets it" with scenarios {
+  with_files([], () => {
+    write_file("tablets/4b/a.ink", dot(1).0)
+    write_file("others/4b/a.INK", dot(2).0)
+    operation = each(1..=160)
+    (ours, theirs) = sim.pause_at_file_operation(
+      operation,
+      1s,
+      () => run_command(archive_command),
+      _ => run_command("archive others -o kept"),
+    )
+
+    if operation == 160 { expect theirs is none }  // So no operation was left out.
+    if theirs?.exit_code == 0 {
+      expect ours.exit_code == 2 and read_file(drawing_place) == dot(2).1
+    } else {
+      expect ours.exit_code == 0 and read_file(drawing_place) == dot(1).1
+    }
+  })
+}
+
 test "archive doesn't destroy a copy that clean saves meanwhile" with scenarios {
   place = each(copy_place, drawing_place)
   with_files([(place, "older")], () => {
     write_file("tablets/4b/a.ink", dot(1).0)
     write_file("other.ink", dot(2).0)
-    operation = each(1..=160)
+    operation = each(1..=220)
     (_, cleaning) = sim.pause_at_file_operation(
       operation,
       1s,
@@ -484,7 +505,7 @@ test "archive doesn't destroy a copy that clean saves meanwhile" with scenarios 
       _ => run_command("clean other.ink -o {place}"),
     )
 
-    if operation == 160 { expect cleaning is none }  // So no operation was left out.
+    if operation == 220 { expect cleaning is none }  // So no operation was left out.
     expect (cleaning?.exit_code == 0) == (read_file_bytes(place) == dot(2).0)
   })
 }

@@ -50,7 +50,12 @@ fn Destination.save_page(edit self, name: Str, source: io.Stat, drawing: [u8], c
   @check_not_source(copy_name, source)
   has_drawing = @check_place(drawing_name, drawing)
   _ = @check_place(copy_name, cleaned)
-  if not has_drawing { @check_not_taken(drawing_name, drawing) }
+  if not has_drawing {
+    // Another page's copy may be too large for memory, which mustn't stop the run.
+    tasks.isolated(() => @check_not_taken(drawing_name, drawing)) catch tasks.StopReport(stop) {
+      fail Failure.of_stop(logged(@folder.name_of(drawing_name)), stop)
+    }
+  }
 
   @make_folders_above(drawing_name)
   if not has_drawing { @rehearse_save(drawing_name) }
@@ -108,13 +113,8 @@ fn Destination.draw_copy(self, name: Str) -> List<u8>? {
   file = @folder.open(name)
   if file.read_exact(0, format.magic.size) != format.magic { return none }
 
-  // A copy that's too large for memory mustn't stop the other pages.
-  tasks.isolated(() => {
-    reading = page.read(file.read_all()) catch Damage(_) { return none }
-    some(svg.drawing(reading.page).into_bytes())
-  }) catch tasks.StopReport(stop) {
-    fail Failure.of_stop(logged(file.name), stop)
-  }
+  reading = page.read(file.read_all()) catch Damage(_) { return none }
+  svg.drawing(reading.page).into_bytes()
 }
 
 // A file of another size isn't read.
@@ -190,10 +190,11 @@ fn Destination.save(self, name: Str, bytes: [u8]) {
   full_name = logged(@folder.name_of(name))
   {
     if is_notebook(path) { return keep_notebook(bytes, path, full_name) }
-    if save_in_turn(bytes, path, full_name) { return }
+    if save_in_turn(bytes, path, full_name, () => @check_not_taken(name, bytes)) { return }
   } catch io.Error { reason: :invalid, .. } {
     // The path is too long for the system, so only the open folder can reach it.
   }
 
+  @check_not_taken(name, bytes)
   @folder.save(name, bytes)
 }

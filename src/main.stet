@@ -154,8 +154,14 @@ fn keep_notebook(bytes: [u8], target: Path, name: LogLine) {
 const max_updated_size = 64 << 20
 
 // Saves in turn with other runs, since one of them may be putting a notebook there. Returns false
-// for a target that can't be saved that way, such as a pipe.
-fn save_in_turn(bytes: [u8], target: Path, name: LogLine) -> Bool {
+// for a target that can't be saved that way, such as a pipe. During the turn, `check` can refuse
+// to replace a file that isn't a notebook.
+fn save_in_turn(
+  bytes: [u8],
+  target: Path,
+  name: LogLine,
+  check: readonly fn() fails Failure | io.Error,
+) -> Bool {
   if io.stat(target) is some(found) and (found.kind != :file or found.size > max_updated_size) {
     return false
   }
@@ -171,6 +177,7 @@ fn save_in_turn(bytes: [u8], target: Path, name: LogLine) -> Bool {
       fail Failure.of_notebook(name)
     }
 
+    if had is not none { check() }
     copy bytes
   }) catch io.Error { reason: :invalid, .. } {
     return false  // It's a descriptor, such as /dev/fd/3.
@@ -211,7 +218,7 @@ fn write(bytes: [u8], out: cli.File?, source: cli.File) {
       if io.is_same_file(target.path(), source.path()) { fail Failure.of_source("{target}") }
 
       if is_notebook(target.path()) { return keep_notebook(bytes, target.path(), "{target}") }
-      if save_in_turn(bytes, target.path(), "{target}") { return }
+      if save_in_turn(bytes, target.path(), "{target}", () => {}) { return }
     }
 
     io.save_or_print(out?.path(), add => add(bytes))

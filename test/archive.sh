@@ -102,5 +102,5 @@ cp "$sums" huge/a.ink
 echo older > huge-kept/drawings/a.svg
 expect_exit 2 "$PROGRAM" archive huge --out huge-kept
 expect_text out 'whole 1, cut short 0, damaged 1, failed 1, skipped 0'
-expect_text err 'inkread: a.ink: huge-kept/clean/a: '
+expect_text err 'inkread: a.ink: huge-kept/drawings/a.svg: '
 rm -r huge huge-kept
