@@ -39,6 +39,11 @@ fn Destination.save_page(edit self, name: Str, source: io.Stat, drawing: [u8], c
       and Destination.check_place(name: "clean/{name}", bytes: cleaned) returned _
   }
 
+  claim before Destination.save(_, _, _) {
+    Destination.check_place(name: places.drawing(name), bytes: drawing) returned true
+      or Destination.check_not_taken(place: places.drawing(name), bytes: drawing) returned _
+  }
+
   // Saving a neighbour could take this page's copy for its own leftover, and remove it.
   if file_trees.is_unfinished(name.cut_last('/').1 else name) {
     fail Failure { exit_code: bad_path, message: "that name is for unfinished saves, so rename it" }

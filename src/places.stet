@@ -3,7 +3,25 @@
 const ink_endings: List<Text> = [".INK", ".INk", ".InK", ".Ink", ".iNK", ".iNk", ".inK", ".ink"]
 
 // The path below DEST, for the page at this path below FOLDER.
-pub fn drawing(name: Str) -> Text { "drawings/{stem(name)}.svg" }
+pub fn drawing(name: Str) -> Text {
+  claim result
+    == "drawings/".bytes
+      + name.bytes[..if has_ink_ending(name) { name.size - 4 } else { name.size }]
+      + ".svg"
+
+  "drawings/{stem(name)}.svg"
+}
+
+// The file's own name ends in .ink, in any letter case, and has more before that.
+spec fn has_ink_ending(name: [u8]) -> Bool {
+  dot = name.size - 4
+  dot > 0
+    and name[dot - 1] != '/'
+    and name[dot] == '.'
+    and name[dot + 1] is 'i' | 'I'
+    and name[dot + 2] is 'n' | 'N'
+    and name[dot + 3] is 'k' | 'K'
+}
 
 fn stem(name: Str) -> Str {
   for ending in ink_endings {
@@ -19,7 +37,15 @@ fn stem(name: Str) -> Str {
 pub fn pages_drawn_at(place: Str) -> List<Text> {
   below = place.strip_prefix("drawings/") else return []
   name = below.strip_suffix(".svg") else return []
-  var pages: List<Text> = [name]
-  for ending in ink_endings { pages.push(name + ending) }
-  pages
+  ["{name}"] + ink_endings.map(ending => name + ending)
+}
+
+// A page that was left out could have its drawing replaced by another's.
+pub proof fn no_page_is_overlooked(name: Str) {
+  claim pages_drawn_at(drawing(name)).has(name)
+
+  place = drawing(name)
+  prove place.starts_with("drawings/") and place.ends_with(".svg")
+  prove place.bytes[9..place.size - 4] == stem(name)
+  prove name == stem(name) or any ending in ink_endings { name == stem(name).bytes + ending }
 }
