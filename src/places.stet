@@ -44,8 +44,5 @@ pub fn pages_drawn_at(place: Str) -> List<Text> {
 pub proof fn no_page_is_overlooked(name: Str) {
   claim pages_drawn_at(drawing(name)).has(name)
 
-  place = drawing(name)
-  prove place.starts_with("drawings/") and place.ends_with(".svg")
-  prove place.bytes[9..place.size - 4] == stem(name)
   prove name == stem(name) or any ending in ink_endings { name == stem(name).bytes + ending }
 }
