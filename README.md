@@ -33,9 +33,24 @@ and 3 if the readers differ or a clean copy reads back wrong. If the old library
 ## Archiving a folder
 `archive FOLDER --out DEST` looks at everything under FOLDER, hidden files too. A page is an ordinary
 file that begins with `INK1`, or whose name ends in `.ink` in any letter case. If both readers agree
-on the page at PATH, it saves `DEST/drawings/PATH.svg` and `DEST/clean/PATH`, by the rules above.
+on the page at PATH, it saves a drawing and the copy `DEST/clean/PATH`, by the rules above.
 Neither is written if either place is refused, isn't an ordinary file, or lies behind a link below
 DEST. It's safe to run again, and that finishes a run that was stopped.
+
+To find a page's drawing, look at the same path under `DEST/drawings`, with `.svg` in place of a final
+`.ink` in any letter case. Any other page has `.svg` added, and so does one whose whole name is `.ink`.
+
+| The page, below FOLDER | Its drawing, below DEST/drawings |
+|-|-|
+| `4b/p1.ink` | `4b/p1.svg` |
+| `term.ink/P2.INK` | `term.ink/P2.svg` |
+| `4b/p3.ink.bak` | `4b/p3.ink.bak.svg` |
+| `4b/.ink` | `4b/.ink.svg` |
+
+So `p1`, `p1.INK` and `p1.ink` in one folder all need `p1.svg`. They share it if their drawings are
+the same. Otherwise the first to be archived keeps it, for as long as its clean copy is in DEST, and
+the others fail until you rename them. Drawings that earlier versions saved, such as `p1.ink.svg`,
+stay where they are. If a page `p1.ink.ink` fails because it needs that name, move the old drawing.
 
 It prints `PATH: STATUS` for everything but folders, sorted by PATH's bytes, and then the counts.
 
@@ -114,6 +129,10 @@ In an archive:
 - A page is only reported as whole or cut short if both readers found the same in its file, and its
   own drawing and clean copy were each saved in their places, or read there. That they stay there
   while the other pages are saved is only tested.
+- A drawing's place is named as described above, for any page's name.
+- Nothing is saved for a page until its drawing's place was found to hold that drawing already, or
+  has passed the check for other pages' drawings. That check's list of names has every page that
+  needs the place. Recognizing their drawings is only tested.
 - No other file is saved, and neither of a page's files until both places have been checked. As with
   `--out`, nothing is saved until the system has shown that there's no notebook there.
 - Nothing is made until the system has said that neither FOLDER nor DEST lies within the other. That
@@ -139,7 +158,7 @@ In an archive:
   other files are still replaced, and that two runs which save to one file do take turns.
 - **The rest of `archive`.** That covers finding and sorting every file, telling pages from other
   files, which places and streams are refused, a line's wording, and runs that are stopped or run at
-  once. Files and folders that can't be read are only tested on a simulated disk.
+  once. Files and folders that can't be read, and disks that ignore letter case, are only simulated.
 
 No test opens a drawing in an SVG viewer. Tests read its layers, pens and points back from its text.
 
