@@ -96,9 +96,9 @@ From a file to its page:
   out. No file can crash or hang inkread's own reader, given enough memory and time.
 - The page has exactly the strokes that FORMAT.md's rules leave, in order, and split in the right
   places.
-- Every point and line on the page was drawn or moved there by a change that wasn't undone, and no
-  erasure of its layer that still stands has touched it since. All other such ink is there, unless
-  it was moved again. Touching is proved against the plain distance to every spot along a line.
+- Ink is on the page exactly when it was drawn or moved there, and hasn't since been moved away or
+  touched by its owner's eraser. Actions that were undone don't count. An eraser touches a line if it
+  reaches any spot along it.
 - A move takes exactly the strokes that are wholly in its box, and never takes a point off the page.
 - Each layer depends on its owner's actions alone, so nothing that a pupil does changes a teacher's
   marks.
@@ -112,29 +112,27 @@ From a file to its page:
 From the page to what's saved:
 - A drawing has one shape for each stroke, with its points and pen, in order and in its own layer's
   group, and no other ink.
-- Only the drawing or the clean copy of the input's page is handed over to be saved, and only after
-  the system has said that `--out` isn't the input.
-- Nothing is saved until the system has shown that `--out` isn't an ordinary file, or doesn't begin
-  with `INK1`. When a save takes its turn with other runs, it never hands over different bytes for a
-  notebook that has appeared meanwhile.
+- Only the drawing or the clean copy of the input's page is handed over to be saved.
+- Nothing is saved until the system has shown that `--out` is neither the input nor a notebook. When
+  runs take turns to save one file, none replaces a notebook that another has just put there.
 - A save only succeeds if its write did, or if `--out` was read and held exactly those bytes.
-- Before a drawing or a report is printed, the system is asked whether standard output is an input.
-  Nothing is printed if it says so.
+- `export` and `compare` print no drawing or report if the system says that standard output is an
+  input. This doesn't cover warnings and errors: sending standard error to a notebook can damage it.
 - `compare` finds no difference exactly when the two readings are equal, and accepts a file only if
   both readers find the same in its bytes. It only passes a list of files if it accepted them all.
 
 In an archive:
-- A finished report has exactly one line for each entry that the search found, and its five counts
-  are those of the lines. No name puts a line feed inside its line. The search is only tested.
-- A page is only reported as whole or cut short if both readers found the same in its file, and its
-  own drawing and clean copy were each saved in their places, or read there. That they stay there
-  while the other pages are saved is only tested.
-- A drawing's place is named as described above, for any page's name.
-- Nothing is saved for a page until its drawing's place was found to hold that drawing already, or
-  has passed the check for other pages' drawings. That check's list of names has every page that
-  needs the place. Recognizing their drawings is only tested.
-- No other file is saved, and neither of a page's files until both places have been checked. As with
-  `--out`, nothing is saved until the system has shown that there's no notebook there.
+- A finished report has exactly one line for each entry that was found, and its five counts are those
+  of the entries' statuses. No name puts a line feed inside its line. Finding every entry, and
+  wording its line, are only tested.
+- A page only counts as whole or cut short if both readers found the same in its file, and its own
+  drawing and clean copy were saved in their places, or were there already.
+- A drawing is named as described above, whatever its page's name.
+- Only a page's drawing and clean copy are saved, each after the system has shown that there's no
+  notebook in its place.
+- Both of a page's places are checked before either file is saved. It's proved that the checks are
+  run, and that their list of pages that could need a drawing's name is complete. What they refuse is
+  only tested, so it isn't proved that one page never replaces another's drawing.
 - Nothing is made until the system has said that neither FOLDER nor DEST lies within the other. That
   no link below DEST leads a save back into FOLDER is only tested.
 
