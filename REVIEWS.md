@@ -54,3 +54,61 @@ against them, but they could hurt someone.
   dots, and a page of ten million points.
 
 Not tried: files that can't be read, a disk that ignores letter case, and one that's mounted twice.
+
+## 2027-01-08, a second review, at af0080b
+The code is the same as above, so that bug is still open. Both of these need unlucky timing.
+
+### Bug 1: a folder that's renamed as `archive` starts is left out, and the run reports success
+
+    mkdir -p t/class10
+    for n in $(seq 500); do cp samples/sums.ink t/class10/p$n.ink; done
+    for c in $(seq 11 29); do cp -R t/class10 t/class$c; done
+    inkread archive t --out kept > report & sleep 0.01; mv t/class29 t/class29b; wait $!
+
+- **Right answer:** archive that class, or give it a `failed` line and exit with 2. Its 500 pages
+  were under FOLDER throughout, and every file there is to be accounted for (rule 10). The owner
+  relies on the report before wiping the tablets.
+- **What it did,** in 8 runs of 8: it exits with 0, and standard error is empty. The report ends with
+  `whole 9500, cut short 0, damaged 0, failed 0, skipped 0`. Neither it nor DEST has the class, by
+  either name. Another run archives it, but nothing says that one is needed.
+- The rename has to come while FOLDER is being listed, which took about 25 ms here, and would take
+  longer on a shared drive. With `sleep 0.1`, the 500 pages are `failed`, and it exits with 2.
+
+### Bug 2: with two runs at once, a page is reported as whole but has another page's drawing
+It takes two pages that need one drawing name, where one's drawing is in DEST without its clean copy.
+Here strace slows one run's disk. Without it, starting both runs together did this once in 400 tries.
+
+    mkdir -p a b kept/drawings
+    cp samples/sums.ink a/p1.INK
+    echo 'draw pupil 3 000000 10,10' | oldink record > b/p1.ink
+    inkread export a/p1.INK --out kept/drawings/p1.svg
+    strace -f -o /dev/null -e inject=fsync:delay_enter=100ms inkread archive b --out kept &
+    until grep -rqs 'fill="#000000"' kept/drawings; do sleep 0.01; done
+    inkread archive a --out kept; wait $!
+
+- **Right answer:** one of the two pages fails, as it does without the `export`. A page is whole only
+  if its own drawing is in DEST (rule 11), and runs that save to one file take turns.
+- **What it did,** in 5 runs of 5: both exit with 0, with `p1.INK: whole` and `p1.ink: whole`. The only
+  drawing, `p1.svg`, is the dot from b, so a's family could be sent another pupil's page.
+
+### For the owner to decide
+1. **A cut page's drawing outlives the recovery of the whole file.** Archive a page that's cut inside
+   an erasure, put the whole file in its place, and archive again. The page fails, since its copy
+   differs, and the earlier drawing stays in DEST with the erased ink. The message names only the copy.
+2. **A page that arrives during a run gets no line,** and the run exits with 0. README.md doesn't say
+   to finish copying from the tablets first.
+
+### Tried, with nothing found
+- Files and folders that really can't be read, listed, entered or written, in and above FOLDER, in
+  DEST, and at `--out`.
+- About 3,800 archives with a failing system call, at each open, listing, read, write, sync, rename
+  and lock in turn. No page was wrongly called whole, damaged or skipped, or left out of a finished
+  report. No notebook changed, and the next run always finished the job.
+- 24,335 names that cover every byte and every Unicode character. Each line of the report reads back
+  to its name, in order. Only `.partial-tree-of-x.ink` failed, with a message to rename it.
+- Ctrl-C and other signals, pausing a run, renaming DEST during one, and low limits on open files,
+  file size and memory. With 30 pages that crash the old library, the 30 between them were archived.
+- Memory, with the old library's process: about 19 MB for both 100 and 2,000 pages of 42,500 points.
+- Odd arguments, input from slow pipes, and the released program through a link or without its library.
+
+Still not tried: a disk that ignores letter case, one that's mounted twice, and an SVG viewer.
