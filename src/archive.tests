@@ -2,7 +2,7 @@
 import file_details
 import sim
 import server/scenarios {
-  CommandResult, main_host, read_file, read_file_bytes, run_command, write_file,
+  CommandResult, main_host, read_file, read_file_bytes, run_command, start_command, write_file,
 }
 import ./helpers { cut_warning, notebook_refusal, set_mode }
 import ./page { Page }
@@ -507,5 +507,60 @@ test "archive doesn't destroy a copy that clean saves meanwhile" with scenarios 
 
     if operation == 220 { expect cleaning is none }  // So no operation was left out.
     expect (cleaning?.exit_code == 0) == (read_file_bytes(place) == dot(2).0)
+  })
+}
+
+const changed_message = "inkread: tablets: FOLDER changed and must be archived again\n"
+
+fn rename(from: Path, to: Path) { main_host().run_function(() => io.rename(from, to)) }
+
+// Archives, and makes a change just before this file operation. Also returns what had been printed
+// by then, which is none if the run had fewer operations.
+fn archive_during(operation: Int, change: concurrent fn()) -> (CommandResult, Text?) {
+  run = start_command(archive_command)
+  (exit_code, printed) = sim.pause_at_file_operation(
+    operation,
+    1s,
+    () => run.wait_for_exit(1m),
+    _ => {
+      change()
+      run.stdout()
+    },
+  )
+
+  outcome = CommandResult {
+    exit_code: exit_code else panic("the run ends"),
+    stdout: run.stdout(),
+    stderr: run.stderr(),
+  }
+
+  (outcome, printed)
+}
+
+test "a class that's renamed as the run begins isn't left out in silence" with scenarios {
+  with_files([("tablets/4b/a.ink", "INK1"), ("tablets/4c/a.ink", "INK1")], () => {
+    (outcome, _) = archive_during(each(1..=40), () => rename("tablets/4c", "tablets/4d"))
+    if outcome.stdout.contains("4d/a.ink: cut short") {
+      expect outcome.exit_code == 0 and outcome.stderr == ""
+    } else {
+      expect outcome.exit_code == 2 and outcome.stderr.ends_with(changed_message)
+    }
+  })
+}
+
+test "a page that arrives too late gives 2, unless another called for 3" with scenarios {
+  (contents, line, counts, exit_code) = each(
+    ("INK1", "a.ink: cut short", "cut short 1, damaged 0, failed 0", 2),
+    ("INK1 torn", "a.ink: damaged", "cut short 0, damaged 1, failed 0", 2),
+    ("INK1", "a.ink: failed", "cut short 0, damaged 0, failed 1", 3),
+  )
+
+  with_files([("tablets/a.ink", contents)], () => {
+    if exit_code == 3 { Old.read.answer_next(none) }
+    (outcome, printed) = archive_during(each(1..=30), () => write_file("tablets/b.ink", "INK1"))
+    if printed == "" and not outcome.stdout.contains("b.ink") {
+      expect outcome.stdout == "{line}\nwhole 0, {counts}, skipped 0\n"
+      expect outcome.exit_code == exit_code and outcome.stderr.ends_with(changed_message)
+    }
   })
 }
