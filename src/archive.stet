@@ -22,6 +22,15 @@ fn archive(from: cli.File, to: cli.File) -> u8 {
       and any Listing.of(_) returned listing { entries == listing.entries }
   }
 
+  // It only gives 0 if FOLDER was listed after the report, and all that was there had a line.
+  claim after archive_entries(entries, _, _) returned _ {
+    if succeeds and result == 0 {
+      any Listing.of(_) returned latest {
+        every entry in latest.entries { entries.has(entry) }
+      }
+    }
+  }
+
   folder = from.path()
   out = to.path()
   {

@@ -6,6 +6,7 @@ import server/scenarios {
 }
 import ./helpers { cut_warning, notebook_refusal, set_mode }
 import ./page { Page }
+import ./places
 import ./samples
 import ./ink
 
@@ -561,6 +562,67 @@ test "a page that arrives too late gives 2, unless another called for 3" with sc
     if printed == "" and not outcome.stdout.contains("b.ink") {
       expect outcome.stdout == "{line}\nwhole 0, {counts}, skipped 0\n"
       expect outcome.exit_code == exit_code and outcome.stderr.ends_with(changed_message)
+    }
+  })
+}
+
+// What someone may do to FOLDER during a run.
+table Upheaval    | brings_file: Bool {
+  add_page        | true
+  add_class       | true
+  add_link        | true
+  rename_page     | true
+  rename_class    | true
+  move_page_back  | true
+  replace_page    | true
+  swap_classes    | true
+  replace_folder  | true
+  remove_page     | false
+  remove_class    | false
+  add_empty_class | false
+}
+
+fn Upheaval.make(self) {
+  match self {
+    :add_page => write_file("tablets/4b/b.ink", "INK1")
+    :add_class => write_file("tablets/4a/desk/notes", "")
+    :add_link => make_link("nothing", "tablets/link")
+    :rename_page => rename("tablets/4b/a.ink", "tablets/4b/b.ink")
+    :rename_class => rename("tablets/4c", "tablets/4a")
+    :move_page_back => rename("tablets/4c/a.ink", "tablets/4b/b.ink")
+    :replace_page => rename("spare/4b/a.ink", "tablets/4b/a.ink")
+    :swap_classes => _ = main_host().run_function(() => io.swap("tablets/4b", "tablets/4c"))
+    :replace_folder => _ = main_host().run_function(() => io.swap("tablets", "spare"))
+    :remove_page => scenarios.remove_file("tablets/4b/a.ink")
+    :remove_class => rename("tablets/4b", "gone")
+    :add_empty_class => main_host().run_function(() => io.make_folders("tablets/4a"))
+  }
+}
+
+test "whatever happens to FOLDER before the counts, 0 means that all of it was archived"
+    with scenarios {
+  upheaval = each(Upheaval.all)
+  with_files([], () => {
+    write_file("tablets/4b/a.ink", dot(1).0)
+    write_file("tablets/4c/a.ink", "")
+    write_file("spare/4b/a.ink", dot(2).0)
+    write_file("tablets/notes", "")
+
+    // Most of a run's operations are saves, which all see FOLDER alike.
+    step = each(1..=40)
+    operation = if step <= 30 { step } else { (step - 28) * 20 }
+    (outcome, printed) = archive_during(operation, () => upheaval.make())
+    if printed?.contains("skipped 1") != false { return }
+
+    if not upheaval.brings_file { expect not outcome.stderr.contains(changed_message) }
+    if outcome.exit_code != 0 { return }
+
+    for (name, found) in tree("tablets") {
+      if found.kind != :folder { expect outcome.stdout.contains("{name}: ") }
+      if name.ends_with(".ink") {
+        drawing = run_command("export tablets/{name}").stdout
+        expect read_file("kept/{places.drawing(name)}") == drawing
+      }
     }
   })
 }
