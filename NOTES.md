@@ -19,8 +19,8 @@ drawing that's there stays, and the page that would replace it is `failed`.
 7. The file that's being read is never overwritten.
 8. Saving by `--out` never changes a notebook that's already there.
 9. A clean copy is cut short exactly when its original is, and has the same page.
-10. Every file under an archived FOLDER is accounted for exactly once, and the counts match the
-    lines.
+10. An archive that exits with 0 has a line for every file under FOLDER. No file has two, and the
+    counts match the lines.
 11. A page is reported as whole or cut short only if both readers agree on it, and its own drawing
     and clean copy are both in DEST.
 12. Archiving changes nothing under FOLDER, and no notebook that's already in DEST.
@@ -65,4 +65,6 @@ drawing that's there stays, and the page that would replace it is `failed`.
 - In a folder that can be listed but not entered, each name gets a `failed` line.
 - A DEST that's a link to nothing is refused. Otherwise DEST is made even if there's no page. A DEST
   that's a link in FOLDER is judged by where it leads, and a FOLDER that's a link in DEST is refused.
+- FOLDER also counts as changed if it can't be listed at the end of a run, or if it's different in
+  each of five listings then. That's said after the counts.
 - `archive` stops with 2 if its report can't be written, even after a page that called for 3.

@@ -37,6 +37,17 @@ on the page at PATH, it saves a drawing and the copy `DEST/clean/PATH`, by the r
 Neither is written if either place is refused, isn't an ordinary file, or lies behind a link below
 DEST. It's safe to run again, and that finishes a run that was stopped.
 
+**Finish copying from the tablets first.** After its report, a run lists FOLDER again. If a file
+there has no line, because it was added, renamed or put in another's place, the run says that FOLDER
+changed and must be archived again. It then exits with 2, or 3 if a page called for that. A run can't
+notice:
+- a file whose contents change after it was read, such as a page that was still being copied, and
+  was archived as cut short
+- a file that's deleted and made again under the same name, if the disk gives it the same inode
+- a file that comes and goes between the two listings, or is removed after it was read
+- anything that arrives once the last listing has passed its folder, or that a shared drive isn't
+  showing yet
+
 To find a page's drawing, look at the same path under `DEST/drawings`, with `.svg` in place of a final
 `.ink` in any letter case. Any other page has `.svg` added, and so does one whose whole name is `.ink`.
 
@@ -125,6 +136,8 @@ In an archive:
 - A finished report has exactly one line for each entry that was found, and its five counts are those
   of the entries' statuses. No name puts a line feed inside its line. Finding every entry, and
   wording its line, are only tested.
+- A run only exits with 0 if it listed FOLDER again after its report, and each entry that it found
+  then has a line. That this listing misses nothing while files move is only tested.
 - A page only counts as whole or cut short if both readers found the same in its file, and its own
   drawing and clean copy were saved in their places, or were there already.
 - A drawing is named as described above, whatever its page's name.

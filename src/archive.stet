@@ -54,7 +54,11 @@ fn archive(from: cli.File, to: cli.File) -> u8 {
     }
 
     var destination = Destination.open(out)
-    archive_entries(listing.entries, source, edit destination)
+    exit_code = archive_entries(listing.entries, source, edit destination)
+
+    // This comes after the counts, since printing them can wait for any length of time.
+    if listing.still_covers(folder) catch _ { false } { return exit_code }
+    max(exit_code, Failure.of_changed_folder("{from}").report())
   } catch io.Error(e) {
     fail Failure.of_io(e)
   }
@@ -116,7 +120,7 @@ fn archive_entry(entry: Entry, source: io.Folder, edit destination: Destination)
   name = logged(entry.name)
   {
     match entry.kind {
-      :ordinary => archive_file(entry.name, source.open(entry.name), edit destination)
+      :ordinary(_) => archive_file(entry.name, source.open(entry.name), edit destination)
       :special => :skipped
       :unreadable(error) => fail error
     }
@@ -182,6 +186,10 @@ fn page_bytes(name: Str, file: io.File) -> List<u8>? {
   if not name.lower_ascii().ends_with(".ink") { return none }
 
   start else file.read_all()
+}
+
+fn Failure.of_changed_folder(name: LogLine) -> Failure {
+  Failure { exit_code: bad_path, message: "{name}: FOLDER changed and must be archived again" }
 }
 
 fn Failure.of_stop(name: LogLine, stop: tasks.StopReport) -> Failure {

@@ -626,3 +626,27 @@ test "whatever happens to FOLDER before the counts, 0 means that all of it was a
     }
   })
 }
+
+test "a class that's renamed during the last listing is noticed too" with scenarios {
+  with_files([("tablets/4b/a.txt", ""), ("tablets/4c/a.txt", "")], () => {
+    class = each("4b", "4c")
+    operation = each(1..=90)
+    (outcome, printed) = archive_during(operation, () => rename("tablets/{class}", "tablets/4d"))
+    if operation == 90 { expect printed is none }  // So no operation was left out.
+    if printed is not none and not outcome.stdout.contains("4d/a.txt") {
+      expect outcome.exit_code == 2 and outcome.stderr.ends_with(changed_message)
+    }
+  })
+}
+
+test "a FOLDER that can't be listed at the end has to be archived again" with scenarios {
+  with_files([("tablets/a.ink", "INK1")], () => {
+    (outcome, printed) = archive_during(40, () => rename("tablets", "gone"))
+    expect printed == ""
+      and outcome == CommandResult {
+        exit_code: 2,
+        stdout: "a.ink: cut short\nwhole 0, cut short 1, damaged 0, failed 0, skipped 0\n",
+        stderr: changed_message,
+      }
+  })
+}

@@ -16,8 +16,11 @@ test "a listing has each file once, in the order of its whole path's bytes" (cho
     _ = expected.push_unique(system.raw_name_bytes(name))
   }
 
-  expect listed().entries
-    == expected.sorted().map(name => Entry { name: system.decode_file_name(name), kind: :ordinary })
+  expect listed().entries == expected.sorted().map(bytes => {
+    name = system.decode_file_name(bytes)
+    found = io.Folder.open_to_read("top").open(name).stat()
+    Entry { name, kind: :ordinary((found.device, found.inode)) }
+  })
 }
 
 test "a listing follows no link, and accounts for what it can't look at"
