@@ -40,6 +40,17 @@ for command in 'export sums.ink' 'compare sums.ink' 'compare copy.ink missing.in
   done
 done
 
+# Nor is a warning, a refusal or a drawing added to a notebook.
+head -c 800 sums.ink > cut.ink
+expect_exit 0 "$PROGRAM" clean cut.ink --out cut-copy.ink
+cksum ./*.ink > before
+for command in 'export cut.ink 2>> cut.ink' 'compare cut.ink 2>> cut.ink' \
+  'clean cut.ink --out new.ink 2>> cut.ink' 'export sums.ink >> sums.ink 2>&1' \
+  'clean cut.ink --out cut-copy.ink 2>> cut-copy.ink' 'export copy.ink >> sums.ink'; do
+  expect_exit 2 sh -c "\"\$PROGRAM\" $command"
+  cksum ./*.ink | cmp - before
+done
+
 # Another notebook is safe by any name too.
 cp sums.ink other.ink
 ln -s other.ink other.soft
