@@ -9,6 +9,9 @@ drawing that's there stays, and the page that would replace it is `failed`.
 - Is it right for `p1.ink.ink`, if an earlier run saved the drawing of `p1.ink` as `p1.ink.svg`?
   Replacing that would delete a drawing under its long name. Once that's moved, the page is archived.
 
+Is it right to refuse a stream that goes to a file which can't be read, such as another user's log?
+It may be a notebook (rule 15), so it's refused with 2, unless it has fewer than four bytes.
+
 ## Rules that must always hold
 1. Ink that I erased never appears in an export, and erasing takes only what the eraser touched.
 2. What I undid leaves no trace.
@@ -26,6 +29,7 @@ drawing that's there stays, and the page that would replace it is `failed`.
 12. Archiving changes nothing under FOLDER, and no notebook that's already in DEST.
 13. An archive's report and clean copies use each page's full name.
 14. Running the same archive again gives the same report and the same files.
+15. Nothing that the program prints changes a notebook.
 
 ## Other rules
 - FORMAT.md is the format, and it doesn't change. It says what each action does, and which files
@@ -43,9 +47,10 @@ drawing that's there stays, and the page that would replace it is `failed`.
 - Runs that save to one file take turns, so neither destroys the other's copy. They don't if it's a
   stream, a file of over 64 MiB that isn't a notebook, or so deep in DEST that the system can't take
   its whole path (4,096 bytes). Other programs never wait for a turn.
-- A command that would print into one of its inputs exits with 2. That can't save a file from the
-  shell's `>`, which empties it before inkread starts. Without `--out`, only the inputs are
-  protected, so `export b.ink >> a.ink` damages a.ink.
+- If a command line is wrong or asks for help, its inputs are all the words after the command, apart
+  from options and the value of `--out`.
+- `compare`, and `export` without `--out`, also exit with 2 if standard output is a pipe or a device
+  that's an input. So does `archive` if either stream is one that's under FOLDER.
 - `compare` goes on past a file that fails, and exits with the highest code. For a file on which
   the readers differ, it names only the first difference. It stops if its report can't be written.
 - `archive` takes as a page any ordinary file that begins with `INK1` or is named `.ink`, in any

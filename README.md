@@ -23,6 +23,11 @@ ordinary file that can't be read. There's no option to force it, so delete the f
 If another notebook already holds exactly what would be saved, the command succeeds, so `clean` can
 be run twice. Any other file is replaced, and pipes and devices are just written to.
 
+If standard output or standard error goes to any notebook, to an input, or to a file under an
+archive's FOLDER, the command exits with 2 and saves nothing. That comes before help and any other
+error. The reason goes to standard error, unless that's such a file too. This can't save a file from
+the shell's `>`, which empties it before inkread starts.
+
 A file that's cut short gives the page as of its last complete action, with a warning. Its clean
 copy has no closing record, so it's cut short too, and gives the same warning.
 
@@ -80,9 +85,8 @@ Names are printed as they are, with two exceptions. A backslash is doubled. Each
 character, a line or paragraph separator or a text direction mark, and each byte that isn't UTF-8, is
 shown as `\x` and two hex digits. So a line break is `\x0a`. The saved files keep the real names.
 
-It refuses with 2, and makes nothing, if FOLDER can't be listed, if DEST isn't a folder, if one lies
-within the other, or if standard output or standard error goes to a notebook or a file under FOLDER.
-For standard error there's no message, since that would change the file.
+It refuses with 2, and makes nothing, if FOLDER can't be listed, if DEST isn't a folder, or if one lies
+within the other.
 
 ## Limits
 - No file from a real tablet has been tried. The format in FORMAT.md is this project's own.
@@ -127,8 +131,10 @@ From the page to what's saved:
 - Nothing is saved until the system has shown that `--out` is neither the input nor a notebook. When
   runs take turns to save one file, none replaces a notebook that another has just put there.
 - A save only succeeds if its write did, or if `--out` was read and held exactly those bytes.
+- inkread prints nothing to a stream, and saves nothing, until the system has shown that the stream
+  doesn't go to a notebook, or has failed to say what kind of thing it goes to.
 - `export` and `compare` print no drawing or report if the system says that standard output is an
-  input. This doesn't cover warnings and errors: sending standard error to a notebook can damage it.
+  input. That nothing else is printed into an input that isn't a notebook is only tested.
 - `compare` finds no difference exactly when the two readings are equal, and accepts a file only if
   both readers find the same in its bytes. It only passes a list of files if it accepted them all.
 

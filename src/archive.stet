@@ -18,7 +18,7 @@ fn archive(from: cli.File, to: cli.File) -> u8 {
 
   claim never uses Stdout except [archive_entries]
   claim before archive_entries(entries, _, _) {
-    is_sent_to_kept_file(standard_output) returned false
+    is_sent_under(standard_output) returned false
       and any Listing.of(_) returned listing { entries == listing.entries }
   }
 
@@ -38,12 +38,9 @@ fn archive(from: cli.File, to: cli.File) -> u8 {
     listing = Listing.of(source)
 
     // There's no message for this one, since it would do the harm itself.
-    if is_sent_to_kept_file(standard_error, folder, listing) { return bad_path }
-    if is_sent_to_kept_file(standard_output, folder, listing) {
-      fail Failure {
-        exit_code: bad_path,
-        message: "standard output: that's a notebook, or a file under FOLDER",
-      }
+    if is_sent_under(standard_error, folder, listing) { return bad_path }
+    if is_sent_under(standard_output, folder, listing) {
+      fail Failure { exit_code: bad_path, message: "standard output: that's a file under FOLDER" }
     }
 
     if io.is_within(out, folder) or io.is_within(folder, out) or listing.has(out) {
@@ -64,12 +61,10 @@ fn archive(from: cli.File, to: cli.File) -> u8 {
   }
 }
 
-// Whether printing would change a file under the folder, or a notebook, which may be one of the
-// archive's. As in `is_sent_to`, a question that the system can't answer doesn't stop the command.
-fn is_sent_to_kept_file(stream: Path, folder: Path, listing: Listing) -> Bool {
-  (listing.has(stream) catch _ { false })
-    or (io.is_within(stream, folder) catch _ { false })
-    or (is_notebook(stream) catch _ { false })
+// Unlike `refusal`, this covers a pipe or a device, and a file that's reached by another mount. As
+// in `is_sent_to`, a question that the system can't answer doesn't stop the command.
+fn is_sent_under(stream: Path, folder: Path, listing: Listing) -> Bool {
+  (listing.has(stream) catch _ { false }) or (io.is_within(stream, folder) catch _ { false })
 }
 
 // Goes on past a page that fails, and returns the highest exit code. Fails if it can't print.

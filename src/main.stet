@@ -1,5 +1,5 @@
 // The command line, and all reading and saving of files.
-part archive, destination, listing
+part archive, destination, listing, streams
 
 import cli
 import io
@@ -71,9 +71,6 @@ spec fn found_no_notebook(path: Path) -> Bool {
 // Printing can change a file too, so each function that prints says when it may.
 claim never uses Stdout except [cli.read, cli.report, write, compare_files, archive]
 
-const standard_output: Path = "/dev/stdout"
-const standard_error: Path = "/dev/stderr"
-
 type Failure { exit_code: u8, message: LogLine }
 
 const bad_notebook: u8 = 1
@@ -119,12 +116,7 @@ fn read_page(file: cli.File) -> Reading {
   reading
 }
 
-// Whether the shell has sent a stream to the file. If the system can't tell, the command goes
-// ahead, and any trouble with the file itself is reported when it's used.
-fn is_sent_to(stream: Path, file: Path) -> Bool {
-  io.is_same_file(stream, file) catch _ { false }
-}
-
+// Unlike `refusal`, this covers an input that's a pipe or a device.
 fn check_not_printing_to(file: cli.File) {
   if is_sent_to(standard_output, file.path()) { fail Failure.of_source("standard output") }
 }
@@ -302,7 +294,7 @@ fn clean_copy(name: LogLine, original: Reading) -> List<u8> {
   }
 }
 
-fn main() -> u8 {
+fn run() -> u8 {
   command = cli.read<Command>("inkread") catch e { return cli.report(e) }
   {
     match command {
@@ -316,4 +308,31 @@ fn main() -> u8 {
   }
 
   0
+}
+
+fn main() -> u8 {
+  // Nothing is printed or saved until it's known where the streams go.
+  claim never uses Stdout except [run]
+  claim never uses Log except [run, io.report]
+  claim never uses files except [files.read, run]
+  claim before io.report(_, _) { holds_no_notebook(standard_error) }
+  claim before run() {
+    holds_no_notebook(standard_error) and holds_no_notebook(standard_output)
+  }
+
+  // There's no message for standard error, since it would do the harm itself.
+  inputs = Inputs.of(Env.args())
+  if refusal(standard_error, inputs) is not none { return bad_path }
+  if refusal(standard_output, inputs) is some(reason) {
+    return io.report(bad_path, "inkread: standard output: {reason}")
+  }
+
+  run()
+}
+
+// The system has shown that, or can't say what the stream is at all.
+spec fn holds_no_notebook(stream: Path) -> Bool {
+  found_no_notebook(stream)
+    or (any io.stat(asked) returned some(found) { asked == stream and found.size < 4 })
+    or io.stat(stream) failed _
 }

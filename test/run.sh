@@ -65,7 +65,7 @@ done
 
 # A copy that's there already isn't added to itself.
 cp copy.ink again.ink
-expect_exit 0 sh -c '"$PROGRAM" clean sums.ink --out /dev/stdout >> again.ink'
+expect_exit 2 sh -c '"$PROGRAM" clean sums.ink --out /dev/stdout >> again.ink'
 cmp again.ink copy.ink
 
 # Pipes and devices are written, and never read.
