@@ -650,3 +650,24 @@ test "a FOLDER that can't be listed at the end has to be archived again" with sc
       }
   })
 }
+
+test "a drawing that export saved isn't claimed while another run is replacing it" with scenarios {
+  with_files([(drawing_place, dot(1).1)], () => {
+    write_file("others/4b/a.INK", dot(1).0)
+    write_file("tablets/4b/a.ink", dot(2).0)
+    operation = each(1..=260)
+    (ours, theirs) = sim.pause_at_file_operation(
+      operation,
+      1s,
+      () => run_command(archive_command),
+      _ => run_command("archive others -o kept"),
+    )
+
+    if operation == 260 { expect theirs is none }  // So no operation was left out.
+    if theirs?.exit_code == 0 {
+      expect ours.exit_code == 2 and read_file(drawing_place) == dot(1).1
+    } else {
+      expect ours.exit_code == 0 and read_file(drawing_place) == dot(2).1
+    }
+  })
+}
