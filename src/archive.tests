@@ -4,7 +4,7 @@ import sim
 import server/scenarios {
   CommandResult, main_host, read_file, read_file_bytes, run_command, start_command, write_file,
 }
-import ./helpers { cut_warning, notebook_refusal, set_mode }
+import ./helpers { cut_warning, here, notebook_refusal, set_mode }
 import ./page { Page }
 import ./places
 import ./samples
@@ -669,5 +669,26 @@ test "a drawing that export saved isn't claimed while another run is replacing i
     } else {
       expect ours.exit_code == 0 and read_file(drawing_place) == dot(2).1
     }
+  })
+}
+
+// The second DEST is so long that only an open folder can reach what's below it.
+test "whatever is in a drawing's place, two runs that need it act as if one came first"
+    with scenarios {
+  dest = each("kept", "{"k".repeat(254)}/".repeat(16) + "kept-deep")
+  before: Text? = each(none, "an older drawing", dot(1).1, dot(2).1)
+  theirs: ink.X = each(1, 2)
+  with_files([], () => {
+    write_file("tablets/a.ink", dot(1).0)
+    write_file("others/a.INK", dot(theirs).0)
+    if before is some(text) {
+      main_host().run_function(() => {
+        folder = io.Folder.open_or_create(here(dest))
+        folder.make_folders("drawings")
+        folder.save("drawings/a.svg", text)
+      })
+    }
+
+    scenarios.check_concurrent("archive tablets -o {dest}", "archive others -o {dest}")
   })
 }
