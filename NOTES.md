@@ -47,6 +47,8 @@ It may be a notebook (rule 15), so it's refused with 2, unless it has fewer than
 - Runs that save to one file take turns, so neither destroys the other's copy. They don't if it's a
   stream, a file of over 64 MiB that isn't a notebook, or so deep in DEST that the system can't take
   its whole path (4,096 bytes). Other programs never wait for a turn.
+- Archives also take turns, a page at a time, if their drawings go in one folder. That holds for any
+  size and depth, so a run that's paused can hold up another.
 - If a command line is wrong or asks for help, its inputs are all the words after the command, apart
   from options and the value of `--out`.
 - `compare`, and `export` without `--out`, also exit with 2 if standard output is a pipe or a device
@@ -60,8 +62,7 @@ It may be a notebook (rule 15), so it's refused with 2, unless it has fewer than
 - A file counts as another page's drawing only if it's exactly the drawing of that page's clean copy
   in DEST. If that copy can't be read, the page that needs the place fails.
 - A page's copy is saved before its drawing. If the disk fails or the run is stopped between them,
-  the copy stays, and the next run adds the drawing. The copy also stays if the page fails because
-  another run took its drawing's place meanwhile. A failed page may leave empty folders.
+  the copy stays, and the next run adds the drawing. A failed page may leave empty folders.
 - A stopped run may leave a hidden `.saving~` file in DEST. The next save of that page removes it,
   and nothing else there is ever deleted.
 - A page fails with 2 if its drawing's name is too long, if it's too large for memory, or if it

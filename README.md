@@ -96,6 +96,9 @@ within the other.
   with any ink that those records took back.
 - `archive` can miss that FOLDER and DEST overlap if one disk is mounted in two places, and they're
   named through different mounts.
+- Archives take turns by locking folders in DEST. Some disks can't do that, and on a network drive it
+  may not work between computers. There, run one archive into a DEST at a time, or pages with
+  clashing names could be given one drawing.
 
 ## The old library
 legacy/ has the notebook's C recorder and page reader, which inkread calls in a sandbox. FORMAT.md

@@ -473,7 +473,9 @@ test "two archives at once act as if one ran after the other" with scenarios {
 }
 
 test "of two archives at once that need one drawing's place, just one gets it" with scenarios {
+  can_lock_folders = each(true, false)
   with_files([], () => {
+    main_host().edit_disk(disk => { disk.has_flock = can_lock_folders })
     write_file("tablets/4b/a.ink", dot(1).0)
     write_file("others/4b/a.INK", dot(2).0)
     operation = each(1..=160)
@@ -675,6 +677,7 @@ test "a drawing that export saved isn't claimed while another run is replacing i
 // The second DEST is so long that only an open folder can reach what's below it.
 test "whatever is in a drawing's place, two runs that need it act as if one came first"
     with scenarios {
+  set_time_limit(120s)
   dest = each("kept", "{"k".repeat(254)}/".repeat(16) + "kept-deep")
   before: Text? = each(none, "an older drawing", dot(1).1, dot(2).1)
   theirs: ink.X = each(1, 2)

@@ -25,6 +25,7 @@ fn logged(name: Str) -> LogLine { system.unquoted_line(report.shown(name)) }
 fn Destination.save_page(edit self, name: Str, source: io.Stat, drawing: [u8], cleaned: [u8]) {
   claim never uses files except [
     files.read,
+    io.Folder.lock,
     io.Folder.make_folders,
     file_changes.with_uncommitted_file_in,
     Destination.save,
@@ -53,23 +54,36 @@ fn Destination.save_page(edit self, name: Str, source: io.Stat, drawing: [u8], c
   copy_name = "clean/{name}"
   @check_not_source(drawing_name, source)
   @check_not_source(copy_name, source)
-  has_drawing = @check_place(drawing_name, drawing)
+  _ = @check_place(drawing_name, drawing)
   _ = @check_place(copy_name, cleaned)
-  if not has_drawing {
+  @make_folders_above(drawing_name)
+
+  // Whose drawing it is depends on the copies, so one turn covers deciding that and saving both
+  // files.
+  _turn = @lock_folder_of(drawing_name)
+  if not @check_place(drawing_name, drawing) {
     // Another page's copy may be too large for memory, which mustn't stop the run.
     tasks.isolated(() => @check_not_taken(drawing_name, drawing)) catch tasks.StopReport(stop) {
       fail Failure.of_stop(logged(@folder.name_of(drawing_name)), stop)
     }
+
+    @rehearse_save(drawing_name)
   }
 
-  @make_folders_above(drawing_name)
-  if not has_drawing { @rehearse_save(drawing_name) }
   @make_folders_above(copy_name)
 
   // The copy goes first, since it's never replaced. If another run is saving a different page under
   // this name, only one of the two goes on to the drawing.
   @save(copy_name, cleaned)
   @save(drawing_name, drawing)
+}
+
+// Waits for other runs. It's a folder that's locked, since that makes no file, and so works in an
+// archive that's read-only. Returns none on a disk that has no such locks.
+fn Destination.lock_folder_of(self, name: Str) -> io.Lock? {
+  @folder.subfolder(name.cut_last('/').0).lock() catch io.Error { reason: :unsupported, .. } {
+    none
+  }
 }
 
 fn Destination.check_not_source(self, name: Str, source: io.Stat) {

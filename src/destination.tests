@@ -136,3 +136,10 @@ test "a drawing stays if the copy that it may belong to can't be read"
   expect save_sample() fails io.Error { reason: :denied, .. }
   expect kept_entries() == before
 }
+
+test "a page is saved on a disk that can't lock a folder"
+    with Fs, Disk, FileInfo, FileControl = FakeDisk.new() {
+  Fs.has_flock = false
+  save_sample()
+  expect kept_entries().size == 2
+}
