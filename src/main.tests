@@ -315,3 +315,43 @@ test "two commands that replace one file don't destroy each other's copy" with s
     check_concurrent(first, "clean in -o a")
   })
 }
+
+const leftover = ".p1.ink.21517b75af8e7548.saving~"
+
+fn rename_refusal(name: Str) -> Text {
+  "inkread: {name}: that file's name is for unfinished saves, so rename it\n"
+}
+
+test "an unfinished save is read, but has to be renamed before it's saved from" with scenarios {
+  (command, name, contents, out) =
+    each(("clean", "{leftover}", "INK1D", "p1.ink"), ("export", "4b/{leftover}", "INK1", "p1.svg"))
+
+  with_tool(() => {
+    write_file(name, contents)
+    outcome = run_command("{command} {name} --out {out}")
+    expect read_file(name) == contents and read_file(out) is none
+    expect outcome
+      == CommandResult { exit_code: 2, stderr: cut_warning(name) + rename_refusal(name) }
+    expect run_command("compare {name}") == CommandResult {
+      stdout: "{name}: both readers find the same 0 points in 0 strokes\n",
+      stderr: cut_warning(name),
+    }
+
+    expect run_command("export {name}") == CommandResult {
+      stdout: svg.drawing(Page { pupil: [], teacher: [] }),
+      stderr: cut_warning(name),
+    }
+  })
+}
+
+test "a leftover that isn't the input is removed by the next save" with scenarios {
+  with_tool(() => {
+    write_file("b.ink", "INK1D")
+    write_file("kept/{leftover}", "INK1 torn")
+    expect run_command("clean b.ink --out kept/p1.ink")
+      == CommandResult { stderr: cut_warning("b.ink") }
+    expect run_command("archive kept --out second") == CommandResult {
+      stdout: "p1.ink: cut short\nwhole 0, cut short 1, damaged 0, failed 0, skipped 0\n",
+    }
+  })
+}
