@@ -1,10 +1,11 @@
 // These tests run the real main on a simulated machine.
 import file_details
+import sim
 import server/scenarios {
   CommandResult, check_all_or_nothing, check_concurrent, main_host, read_file, read_file_bytes,
   run_command, write_file,
 }
-import ./helpers { cut_warning, notebook_refusal, set_mode }
+import ./helpers { cut_warning, here, notebook_refusal, set_mode }
 import ./page { Page }
 import ./samples { draw, erase, stroke }
 
@@ -352,6 +353,42 @@ test "a leftover that isn't the input is removed by the next save" with scenario
       == CommandResult { stderr: cut_warning("b.ink") }
     expect run_command("archive kept --out second") == CommandResult {
       stdout: "p1.ink: cut short\nwhole 0, cut short 1, damaged 0, failed 0, skipped 0\n",
+    }
+  })
+}
+
+// The names come from real saves, so this doesn't depend on how they're made.
+test "whatever a stopped save leaves, no command that reads it by any name harms it"
+    with scenarios {
+  operation = each(1..=40)
+  with_tool(() => {
+    write_file("work/a", "older")
+    (_, stopped) = sim.pause_at_file_operation(
+      operation,
+      1s,
+      () => run_command("clean in -o work/a"),
+      caller => sim.kill(caller),
+    )
+
+    if operation == 40 { expect stopped is none }  // So no operation was left out.
+    left = main_host().run_function(() => io.list_names("work")).first_where(name => name != "a")
+    name = "work/{left else return}"
+    contents = read_file_bytes(name)
+    main_host().run_function(() => {
+      file_details.make_symlink_below(io.Folder.open_to_edit("."), "soft", name)
+      file_details.make_symlink("soft", "softer")
+      file_details.make_symlink("work", "folder")
+      file_details.make_hard_link(here(name), "hard")
+    })
+
+    // A hard link keeps its file when the save takes the other name, so it goes last.
+    for input in [name[..], name.replace("work", "folder"), "soft", "softer", "hard"] {
+      for command in ["export", "clean"] {
+        for out in ["work/a", "folder/a"] {
+          _ = run_command("{command} {input} -o {out}")
+          expect read_file_bytes(input) == contents
+        }
+      }
     }
   })
 }
