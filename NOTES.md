@@ -19,7 +19,7 @@ It may be a notebook (rule 15), so it's refused with 2, unless it has fewer than
 4. The points that survive are exactly those that the old reader finds.
 5. A file that's cut short gives my page as of its last complete action.
 6. A clean copy holds the ink that was left on my page, and nothing of what I took back.
-7. The file that's being read is never overwritten.
+7. The file that's being read is never changed or removed.
 8. Saving by `--out` never changes a notebook that's already there.
 9. A clean copy is cut short exactly when its original is, and has the same page.
 10. An archive that exits with 0 has a line for every file under FOLDER. No file has two, and the
@@ -43,6 +43,8 @@ It may be a notebook (rule 15), so it's refused with 2, unless it has fewer than
 - An undo takes back its owner's latest change, even if the other person has acted since.
 - A damaged input exits with 1, whatever `--out` is. The input itself is refused as `--out` even if
   it holds the very bytes that would be saved.
+- A damaged input exits with 1 even if its name is kept for unfinished saves. A hard link to a file
+  with such a name is saved from as usual, since it keeps the file if the other name is removed.
 - A file at `--out` that already holds the bytes that would be saved keeps its modification time.
 - Runs that save to one file take turns, so neither destroys the other's copy. They don't if it's a
   stream, a file of over 64 MiB that isn't a notebook, or so deep in DEST that the system can't take

@@ -23,6 +23,10 @@ ordinary file that can't be read. There's no option to force it, so delete the f
 If another notebook already holds exactly what would be saved, the command succeeds, so `clean` can
 be run twice. Any other file is replaced, and pipes and devices are just written to.
 
+A save that's stopped may leave a hidden file, such as `.p1.ink.21517b75af8e7548.saving~`, which the
+next save to that place removes. To rescue one, rename it first. With `--out`, an input that has such
+a name, or is a symbolic link to one, is refused with 2, and `archive` fails such a page.
+
 If standard output or standard error goes to any notebook, to an input, or to a file under an
 archive's FOLDER, the command exits with 2 and saves nothing. That comes before help and any other
 error. The reason goes to standard error, unless that's such a file too. This can't save a file from

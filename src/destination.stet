@@ -2,7 +2,6 @@
 part of main
 
 import file_changes
-import file_trees
 import io
 import system
 import tasks
@@ -46,9 +45,7 @@ fn Destination.save_page(edit self, name: Str, source: io.Stat, drawing: [u8], c
   }
 
   // Saving a neighbour could take this page's copy for its own leftover, and remove it.
-  if file_trees.is_unfinished(name.cut_last('/').1 else name) {
-    fail Failure { exit_code: bad_path, message: "that name is for unfinished saves, so rename it" }
-  }
+  check_name_not_reserved(name)
 
   drawing_name = places.drawing(name)
   copy_name = "clean/{name}"

@@ -2,6 +2,7 @@
 part archive, destination, listing, streams
 
 import cli
+import file_trees
 import io
 import system
 import ./clean
@@ -142,6 +143,22 @@ fn keep_notebook(bytes: [u8], target: Path, name: LogLine) {
   io.sync_parent(target)
 }
 
+fn check_name_not_reserved(path: Str) {
+  if file_trees.is_unfinished(path.cut_last('/').1 else path) {
+    fail Failure { exit_code: bad_path, message: "that name is for unfinished saves, so rename it" }
+  }
+}
+
+// A save could take such a file for its own leftover, and remove it.
+fn check_not_unfinished_save(source: cli.File) {
+  check_name_not_reserved(source.text()) catch failure { fail failure.about("{source}") }
+  if io.stat_no_follow(source.path())?.kind != :link { return }
+
+  // A link such as /dev/stdin may lead to something that has no name.
+  target = io.real_path(source.path()) catch io.Error { reason: :missing, .. } { return }
+  check_name_not_reserved(target) catch failure { fail failure.about(logged(target)) }
+}
+
 // io.update reads all of the file that it replaces, so a larger one is saved over without a turn.
 const max_updated_size = 64 << 20
 
@@ -207,6 +224,7 @@ fn write(bytes: [u8], out: cli.File?, source: cli.File) {
 
   {
     if out is some(target) {
+      check_not_unfinished_save(source)
       if io.is_same_file(target.path(), source.path()) { fail Failure.of_source("{target}") }
 
       if is_notebook(target.path()) { return keep_notebook(bytes, target.path(), "{target}") }

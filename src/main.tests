@@ -320,7 +320,7 @@ test "two commands that replace one file don't destroy each other's copy" with s
 const leftover = ".p1.ink.21517b75af8e7548.saving~"
 
 fn rename_refusal(name: Str) -> Text {
-  "inkread: {name}: that file's name is for unfinished saves, so rename it\n"
+  "inkread: {name}: that name is for unfinished saves, so rename it\n"
 }
 
 test "an unfinished save is read, but has to be renamed before it's saved from" with scenarios {
@@ -357,6 +357,9 @@ test "a leftover that isn't the input is removed by the next save" with scenario
   })
 }
 
+// read_file_bytes follows no link.
+fn read_by_any_name(name: Str) -> List<u8> { main_host().run_function(() => io.read(here(name))) }
+
 // The names come from real saves, so this doesn't depend on how they're made.
 test "whatever a stopped save leaves, no command that reads it by any name harms it"
     with scenarios {
@@ -373,7 +376,7 @@ test "whatever a stopped save leaves, no command that reads it by any name harms
     if operation == 40 { expect stopped is none }  // So no operation was left out.
     left = main_host().run_function(() => io.list_names("work")).first_where(name => name != "a")
     name = "work/{left else return}"
-    contents = read_file_bytes(name)
+    contents = read_by_any_name(name)
     main_host().run_function(() => {
       file_details.make_symlink_below(io.Folder.open_to_edit("."), "soft", name)
       file_details.make_symlink("soft", "softer")
@@ -386,7 +389,7 @@ test "whatever a stopped save leaves, no command that reads it by any name harms
       for command in ["export", "clean"] {
         for out in ["work/a", "folder/a"] {
           _ = run_command("{command} {input} -o {out}")
-          expect read_file_bytes(input) == contents
+          expect read_by_any_name(input) == contents
         }
       }
     }

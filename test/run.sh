@@ -68,6 +68,21 @@ cp copy.ink again.ink
 expect_exit 2 sh -c '"$PROGRAM" clean sums.ink --out /dev/stdout >> again.ink'
 cmp again.ink copy.ink
 
+# An unfinished save isn't saved from, even as a stream. One that has no name is.
+leftover=.p1.ink.21517b75af8e7548.saving~
+cp sums.ink "$leftover"
+ln -s "$leftover" leftover.link
+for input in leftover.link "/dev/stdin < $leftover" "/dev/fd/3 3< $leftover"; do
+  expect_exit 2 sh -c "\"\$PROGRAM\" clean --out p1.ink $input"
+  expect_text err "$leftover: that name is for unfinished saves, so rename it"
+  cmp "$leftover" sums.ink
+  test ! -e p1.ink
+done
+cat "$leftover" | "$PROGRAM" clean /dev/stdin --out p2.ink
+{ rm "$leftover"; "$PROGRAM" clean /dev/stdin --out p1.ink; } < "$leftover"
+cmp p1.ink copy.ink
+cmp p2.ink copy.ink
+
 # Pipes and devices are written, and never read.
 mkfifo pipe
 timeout 20 cat pipe > piped &
