@@ -695,3 +695,15 @@ test "whatever is in a drawing's place, two runs that need it act as if one came
     scenarios.check_concurrent("archive tablets -o {dest}", "archive others -o {dest}")
   })
 }
+
+test "a link to nothing in a page's place is called a link" with scenarios {
+  place = each(drawing_place, copy_place)
+  with_files([("tablets/4b/a.ink", "INK1"), ("{place.cut_last('/').0}/other", "")], () => {
+    make_link("nothing", here(place))
+    expect run_command(archive_command) == CommandResult {
+      exit_code: 2,
+      stdout: "4b/a.ink: failed\nwhole 0, cut short 0, damaged 0, failed 1, skipped 0\n",
+      stderr: "inkread: 4b/a.ink: \"{place}\": it's a symbolic link, which isn't followed\n",
+    }
+  })
+}
