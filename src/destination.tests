@@ -38,19 +38,20 @@ test "files that are there already are kept, even in a read-only archive"
   expect kept_entries() == before
 }
 
-type Obstacle =
-  | notebook
-  | longer_notebook
-  | unreadable
-  | read_only
-  | folder
-  | pipe
-  | link
-  | dangling_link
-  | hard_link
-  | linked_folder
-  | file_for_folder
-  | read_only_folder
+table Obstacle     | reason: Str {
+  notebook         | "that's a notebook"
+  longer_notebook  | "that's a notebook"
+  unreadable       | "access is denied"
+  read_only        | "access is denied"
+  folder           | "it's a folder"
+  pipe             | "it's a pipe"
+  link             | "it's a symbolic link"
+  dangling_link    | "it's a symbolic link"
+  hard_link        | "that's the file being read"
+  linked_folder    | "it's a symbolic link"
+  file_for_folder  | "a folder"
+  read_only_folder | "access is denied"
+}
 
 fn obstruct(place: Str, obstacle: Obstacle) {
   (path, parent) = (here(place), here(place.cut_last('/').0))
@@ -84,11 +85,23 @@ fn obstruct(place: Str, obstacle: Obstacle) {
   }
 }
 
-test "if either place is refused, neither file is written"
+fn refusal_of_sample() -> Text? {
+  save_sample() catch e {
+    return match e {
+      Failure(failure) => failure.message.text()
+      io.Error(error) => "{error}"
+    }
+  }
+
+  none
+}
+
+test "if either place is refused, neither file is written, and the reason is the real one"
     with Fs, Disk, FileInfo, FileControl = FakeDisk.new() {
-  obstruct(each(drawing_place, copy_place), each(Obstacle.all))
+  obstacle = each(Obstacle.all)
+  obstruct(each(drawing_place, copy_place), obstacle)
   before = kept_entries()
-  expect save_sample() fails _
+  expect refusal_of_sample()?.contains(obstacle.reason) == true
   expect kept_entries() == before
 }
 
