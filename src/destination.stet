@@ -92,7 +92,12 @@ fn Destination.check_not_source(self, name: Str, source: io.Stat) {
 // Returns whether these bytes are there already. Fails if what's there mustn't be replaced.
 fn Destination.check_place(self, name: Str, bytes: [u8]) -> Bool {
   found = @folder.stat(name) else return false
-  if found.kind != :file { fail @folder.error(name, :not_file) }
+  match found.kind {
+    :file => {}
+    :link => fail @folder.error(name, :link)
+    :folder => fail @folder.error(name, :is_folder)
+    else => fail @folder.error(name, :not_file)
+  }
 
   file = @folder.open(name)
   if holds(file, bytes) { return true }
