@@ -1,16 +1,11 @@
 # Notes
 
 ## Open questions
-Without `.ink`, two pages can need one name for different drawings. In both of these cases, the
-drawing that's there stays, and the page that would replace it is `failed`.
-- Is that right for pages such as `p1`, `p1.INK` and `p1.ink` in one folder, which all need `p1.svg`?
-  Otherwise a page that was reported as whole would have another's drawing (rule 11), whether it was
-  archived by this run or an earlier one. Once the failed page is renamed, it's archived.
-- Is it right for `p1.ink.ink`, if an earlier run saved the drawing of `p1.ink` as `p1.ink.svg`?
-  Replacing that would delete a drawing under its long name. Once that's moved, the page is archived.
-
-Is it right to refuse a stream that goes to a file which can't be read, such as another user's log?
-It may be a notebook (rule 15), so it's refused with 2, unless it has fewer than four bytes.
+- Is it right to refuse a stream that goes to a file which can't be read, such as another user's log?
+  It may be a notebook (rule 15), so it's refused with 2, unless it has fewer than four bytes.
+- Is `may read anything` acceptable in package.stet? It's only there so that a wrong command line, or
+  one that asks for help, can be kept from printing into an input that doesn't begin with `INK1`.
+  Notebooks would still be safe with `args`, if those inputs weren't looked at.
 
 ## Rules that must always hold
 1. Ink that I erased never appears in an export, and erasing takes only what the eraser touched.

@@ -179,7 +179,8 @@ In an archive:
 - **The commands.** That covers choosing the command and its files, passing the finished bytes to
   the disk or the screen, the messages and exit codes, and that an output is whole or absent after a
   crash. It also covers knowing the input or another notebook by another name, such as a link, that
-  other files are still replaced, and that two runs which save to one file do take turns.
+  other files are still replaced, that an input which is named as an unfinished save is refused, and
+  that two runs which save to one file do take turns.
 - **The rest of `archive`.** That covers finding and sorting every file, telling pages from other
   files, which places and streams are refused, a line's wording, and runs that are stopped or run at
   once. Files and folders that can't be read, and disks that ignore letter case, are only simulated.

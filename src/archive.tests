@@ -707,3 +707,19 @@ test "a link to nothing in a page's place is called a link" with scenarios {
     }
   })
 }
+
+test "pages that look the same share a drawing that's there without a copy" with scenarios {
+  files: List<(Str, Str)> = [
+    ("tablets/4b/p1.INK", "INK1"),
+    ("tablets/4b/p1.ink", "INK1D"),
+    ("tablets/4c/list.txt", "no pages\n"),
+  ]
+
+  with_files(files, () => {
+    write_file("kept/drawings/4b/p1.svg", svg.drawing(page.replay([])))
+    expect run_command(archive_command) == CommandResult {
+      stdout: "4b/p1.INK: cut short\n4b/p1.ink: cut short\n4c/list.txt: skipped\n"
+        + "whole 0, cut short 2, damaged 0, failed 0, skipped 1\n",
+    }
+  })
+}
