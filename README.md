@@ -25,7 +25,7 @@ be run twice. Any other file is replaced, and pipes and devices are just written
 
 A save that's stopped may leave a hidden file, such as `.p1.ink.21517b75af8e7548.saving~`, which the
 next save to that place removes. To rescue one, rename it first. With `--out`, an input that has such
-a name, or is a symbolic link to one, is refused with 2, and `archive` fails such a page.
+a name, or is a symbolic link to one, is refused with 2. `archive` fails a page of that name.
 
 If standard output or standard error goes to any notebook, to an input, or to a file under an
 archive's FOLDER, the command exits with 2 and saves nothing. That comes before help and any other
@@ -194,6 +194,6 @@ The time grows with the ink multiplied by the erasures and moves, so other pages
 20,000 dots and as many erasures take about 10 seconds to export, and one stroke of a million points
 with 2,000 erasures near it takes about 30.
 
-Archiving the 10,000 pages in test/many.sh, of 625 points each, takes about 7 seconds and 6 MB, and
+Archiving the 10,000 pages in test/many.sh, of 625 points each, takes about 7 seconds and 7 MB, and
 a second run 3 seconds. Each file is synced, which took 0.1 ms here, so a slower disk takes longer.
 Memory grows with the number of names and with the largest page, but not with the total ink.
