@@ -28,12 +28,13 @@ next save to that place removes. To rescue one, rename it first. With `--out`, a
 a name, or is a symbolic link to one, is refused with 2. `archive` fails a page of that name.
 
 If standard output or standard error goes to any notebook, to an input, or to a file under an
-archive's FOLDER, the command exits with 2 and saves nothing. That comes before help and any other
-error. The reason goes to standard error, unless that's such a file too. This can't save a file from
-the shell's `>`, which empties it before inkread starts.
+archive's FOLDER, the command exits with 2 and saves nothing. The same goes for a file of four bytes
+or more that can't be read, such as another user's log, since it may be a notebook. That comes before
+help and any other error. The reason goes to standard error, unless that's such a file too. This can't
+save a file from the shell's `>`, which empties it before inkread starts.
 
-A file that's cut short gives the page as of its last complete action, with a warning. Its clean
-copy has no closing record, so it's cut short too, and gives the same warning.
+A file that's cut short gives the page as of its last complete action, with a warning, and exits with
+0. Its clean copy has no closing record, so it's cut short too, and gives the same warning.
 
 The exit code is 1 for a damaged file, 2 for a wrong argument or a file that can't be read or saved,
 and 3 if the readers differ or a clean copy reads back wrong. If the old library runs out of memory,
@@ -98,6 +99,11 @@ within the other.
   power cut can leave.
 - Whole records that were lost from a file's middle can't be noticed. Such a file reads as whole,
   with any ink that those records took back.
+- A file that's cut short keeps any ink that its lost actions took back, and its drawing doesn't show
+  that it was cut. If you recover the whole file and archive it again, the page fails, because its old
+  clean copy differs. The old drawing then stays in DEST. Remove the old copy and archive once more.
+- A drawing that you've edited is replaced without a word by the next save to its place.
+- Saved files and folders follow the umask, so a private page's drawing and copy may not be private.
 - `archive` can miss that FOLDER and DEST overlap if one disk is mounted in two places, and they're
   named through different mounts.
 - Archives take turns by locking folders in DEST. Some disks can't do that, and on a network drive it
