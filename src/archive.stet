@@ -38,16 +38,13 @@ fn archive(from: cli.File, to: cli.File) -> u8 {
     listing = Listing.of(source)
 
     // There's no message for this one, since it would do the harm itself.
-    if is_sent_under(standard_error, folder, listing) { return bad_path }
+    if is_sent_under(standard_error, folder, listing) { return failures.not_done }
     if is_sent_under(standard_output, folder, listing) {
-      fail Failure { exit_code: bad_path, message: "standard output: that's a file under FOLDER" }
+      fail Failure.of_refusal("standard output", :under_folder)
     }
 
     if io.is_within(out, folder) or io.is_within(folder, out) or listing.has(out) {
-      fail Failure {
-        exit_code: bad_path,
-        message: "FOLDER and DEST are the same, or one is inside the other",
-      }
+      fail Failure.of_overlapping_folders()
     }
 
     var destination = Destination.open(out)
@@ -85,7 +82,7 @@ fn archive_entries(entries: [Entry], source: io.Folder, edit destination: Destin
 
     status = archive_entry(entry, source, edit destination) catch failure {
       exit_code = max(exit_code, failure.report())
-      if failure.exit_code == bad_notebook { :damaged } else { :failed }
+      if failure.exit_code == failures.damaged { :damaged } else { :failed }
     }
 
     io.write_stdout(report.line(entry.name, status))
@@ -181,16 +178,4 @@ fn page_bytes(name: Str, file: io.File) -> List<u8>? {
   if not name.lower_ascii().ends_with(".ink") { return none }
 
   start else file.read_all()
-}
-
-fn Failure.of_changed_folder(name: LogLine) -> Failure {
-  Failure { exit_code: bad_path, message: "{name}: FOLDER changed and must be archived again" }
-}
-
-fn Failure.of_stop(name: LogLine, stop: tasks.StopReport) -> Failure {
-  Failure { exit_code: bad_path, message: "{name}: {system.unquoted_line(stop.text())}" }
-}
-
-fn Failure.about(self, name: LogLine) -> Failure {
-  Failure { ..self, message: "{name}: {@message}" }
 }

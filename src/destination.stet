@@ -6,7 +6,6 @@ import io
 import system
 import tasks
 import ./places
-import ./report
 
 // `folder` follows no link, and `path` is for taking turns with other runs.
 type Destination { path: Path, folder: io.Folder, made_folders: Set<Text> = Set() }
@@ -16,9 +15,6 @@ fn Destination.open(path: Path) -> Destination {
 
   Destination { path, folder: io.Folder.open_or_create(path) }
 }
-
-// A name for a message, as the report would show it.
-fn logged(name: Str) -> LogLine { system.unquoted_line(report.shown(name)) }
 
 // Saves the two files of the page that was read from `source`, unless either one is refused.
 fn Destination.save_page(edit self, name: Str, source: io.Stat, drawing: [u8], cleaned: [u8]) {
@@ -85,7 +81,7 @@ fn Destination.lock_folder_of(self, name: Str) -> io.Lock? {
 
 fn Destination.check_not_source(self, name: Str, source: io.Stat) {
   if @folder.stat(name) is some(found) and found.is_same_file(source) {
-    fail Failure.of_source(logged(@folder.name_of(name)))
+    fail Failure.of_refusal(logged(@folder.name_of(name)), :input)
   }
 }
 
@@ -102,7 +98,7 @@ fn Destination.check_place(self, name: Str, bytes: [u8]) -> Bool {
   file = @folder.open(name)
   if holds(file, bytes) { return true }
   if file.read_exact(0, format.magic.size) == format.magic {
-    fail Failure.of_notebook(logged(@folder.name_of(name)))
+    fail Failure.of_refusal(logged(@folder.name_of(name)), :replacing_notebook)
   }
 
   false
@@ -117,10 +113,7 @@ fn Destination.check_not_taken(self, place: Str, bytes: [u8]) {
   for name in places.pages_drawn_at(place) {
     theirs = @draw_copy("clean/{name}") else continue
     if theirs != bytes and holds(file, theirs) {
-      fail Failure {
-        exit_code: bad_path,
-        message: "{logged(file.name)}: that's the drawing of {logged(name)}, so it isn't replaced",
-      }
+      fail Failure.of_clash(logged(file.name), logged(name))
     }
   }
 }

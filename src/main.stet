@@ -7,6 +7,7 @@ import io
 import system
 import ./clean
 import ./compare
+import ./failures { Failure, logged }
 import ./format { Damage }
 import ./old { Old }
 import ./page { Reading }
@@ -72,28 +73,6 @@ spec fn found_no_notebook(path: Path) -> Bool {
 // Printing can change a file too, so each function that prints says when it may.
 claim never uses Stdout except [cli.read, cli.report, write, compare_files, archive]
 
-type Failure { exit_code: u8, message: LogLine }
-
-const bad_notebook: u8 = 1
-const bad_path: u8 = 2
-const mismatch: u8 = 3
-
-fn Failure.of_io(error: io.Error) -> Failure { Failure { exit_code: bad_path, message: "{error}" } }
-
-fn Failure.of_damage(name: LogLine, damage: Damage) -> Failure {
-  Failure { exit_code: bad_notebook, message: "{name}: {damage}" }
-}
-
-fn Failure.of_notebook(name: LogLine) -> Failure {
-  Failure { exit_code: bad_path, message: "{name}: that's a notebook, so it isn't replaced" }
-}
-
-fn Failure.of_source(name: LogLine) -> Failure {
-  Failure { exit_code: bad_path, message: "{name}: that's the file being read" }
-}
-
-fn Failure.report(self) -> u8 { io.report(@exit_code, "inkread: {@message}") }
-
 fn read_bytes(file: cli.File) -> List<u8> {
   io.read(file.path()) catch e { fail Failure.of_io(e) }
 }
@@ -119,7 +98,7 @@ fn read_page(file: cli.File) -> Reading {
 
 // Unlike `refusal`, this covers an input that's a pipe or a device.
 fn check_not_printing_to(file: cli.File) {
-  if is_sent_to(standard_output, file.path()) { fail Failure.of_source("standard output") }
+  if is_sent_to(standard_output, file.path()) { fail Failure.of_refusal("standard output", :input) }
 }
 
 // Only an ordinary file is opened, since reading a pipe or a device could wait.
@@ -136,7 +115,9 @@ fn keep_notebook(bytes: [u8], target: Path, name: LogLine) {
   }
 
   file = io.open(target)
-  if file.size() != bytes.size or file.read_all() != bytes { fail Failure.of_notebook(name) }
+  if file.size() != bytes.size or file.read_all() != bytes {
+    fail Failure.of_refusal(name, :replacing_notebook)
+  }
 
   // The run that saved it may have been stopped before it reached the disk.
   io.sync(target)
@@ -144,9 +125,7 @@ fn keep_notebook(bytes: [u8], target: Path, name: LogLine) {
 }
 
 fn check_name_not_reserved(path: Str) {
-  if file_trees.is_unfinished(path.cut_last('/').1 else path) {
-    fail Failure { exit_code: bad_path, message: "that name is for unfinished saves, so rename it" }
-  }
+  if file_trees.is_unfinished(path.cut_last('/').1 else path) { fail Failure.of_unfinished_save() }
 }
 
 // A save could take such a file for its own leftover, and remove it.
@@ -183,7 +162,7 @@ fn save_in_turn(
     }
 
     if had is some(before) and before.starts_with(format.magic) and before != bytes {
-      fail Failure.of_notebook(name)
+      fail Failure.of_refusal(name, :replacing_notebook)
     }
 
     if had is not none { check() }
@@ -225,7 +204,9 @@ fn write(bytes: [u8], out: cli.File?, source: cli.File) {
   {
     if out is some(target) {
       check_not_unfinished_save(source)
-      if io.is_same_file(target.path(), source.path()) { fail Failure.of_source("{target}") }
+      if io.is_same_file(target.path(), source.path()) {
+        fail Failure.of_refusal("{target}", :input)
+      }
 
       if is_notebook(target.path()) { return keep_notebook(bytes, target.path(), "{target}") }
       if save_in_turn(bytes, target.path(), "{target}", () => {}) { return }
@@ -239,8 +220,7 @@ fn write(bytes: [u8], out: cli.File?, source: cli.File) {
 
 fn check_same(name: LogLine, new: Reading?, older: Reading?) {
   if compare.first_difference(new, older) is some(difference) {
-    how = system.unquoted_line(difference.describe())
-    fail Failure { exit_code: mismatch, message: "{name}: the readers differ: {how}" }
+    fail Failure.of_difference(name, difference)
   }
 }
 
@@ -304,12 +284,7 @@ fn compare_files(files: [cli.File]) -> u8 {
 }
 
 fn clean_copy(name: LogLine, original: Reading) -> List<u8> {
-  clean.record(original) catch _ {
-    fail Failure {
-      exit_code: mismatch,
-      message: "{name}: its copy reads back wrong, so it isn't saved",
-    }
-  }
+  clean.record(original) catch _ { fail Failure.of_unfaithful_copy(name) }
 }
 
 fn run() -> u8 {
@@ -340,9 +315,9 @@ fn main() -> u8 {
 
   // There's no message for standard error, since it would do the harm itself.
   inputs = Inputs.of(Env.args())
-  if refusal(standard_error, inputs) is not none { return bad_path }
+  if refusal(standard_error, inputs) is not none { return failures.not_done }
   if refusal(standard_output, inputs) is some(reason) {
-    return io.report(bad_path, "inkread: standard output: {reason}")
+    return io.report(failures.not_done, "inkread: standard output: {reason}")
   }
 
   run()
