@@ -1,66 +1,53 @@
-// Finds where this program's reading of a file differs from the old reader's.
-import ./ink { Layer, Point, Stroke }
-import ./page { Reading }
+// The command that checks files against the old reader.
+part of main
 
-// Positions count from 0. Wherever there's a pair, the new reader's value comes first.
-pub type Difference =
-  | only_old_refuses
-  | only_new_refuses
-  | ending
-  | stroke_count(Layer, Size, Size)
-  | stroke(Layer, Size, StrokeDifference)
+import cli
+import io
+import system
 
-pub type StrokeDifference = pen | point_count(Size, Size) | point(Size, Point, Point)
-
-// A reading is none if its reader found the file damaged.
-pub fn first_difference(new: Reading?, older: Reading?) -> Difference? {
-  claim (result is none) == (new == older)
-
-  ours = new else return older.map(_ => Difference.only_new_refuses)
-  theirs = older else return :only_old_refuses
-  if ours.is_cut_short != theirs.is_cut_short { return :ending }
-
-  in_layer(:pupil, ours.page.pupil, theirs.page.pupil)
-    else in_layer(:teacher, ours.page.teacher, theirs.page.teacher)
-}
-
-fn in_layer(layer: Layer, ours: [Stroke], theirs: [Stroke]) -> Difference? {
-  claim (result is none) == (ours == theirs)
-
-  for i in 0..min(ours.size, theirs.size) {
-    if in_stroke(ours[i], theirs[i]) is some(how) { return :stroke(layer, i, how) }
+// Returns the file's line of the report.
+fn compare_file(file: cli.File) -> LogLine {
+  // A file only passes if both readers find the same in it.
+  claim if succeeds {
+    any io.read(path, _) returned contents {
+      path == file.path()
+        and any Old.read(given) returned found {
+          given == contents and page.read(contents) returns ours and found == ours
+        }
+    }
   }
 
-  if ours.size == theirs.size { none } else { :stroke_count(layer, ours.size, theirs.size) }
+  reading = agreed_reading("{file}", read_bytes(file))
+  warn_if_cut_short(file, reading)
+  "{file}: both readers find the same {system.unquoted_line(reading.page.summary())}"
 }
 
-fn in_stroke(ours: Stroke, theirs: Stroke) -> StrokeDifference? {
-  claim (result is none) == (ours == theirs)
-
-  if ours.pen != theirs.pen { return :pen }
-  (a, b) = (ours.points[..], theirs.points[..])
-  for i in 0..min(a.size, b.size) {
-    if a[i] != b[i] { return :point(i, a[i], b[i]) }
+// Goes on past a file that fails, and returns the highest exit code. Stops if it can't print.
+fn compare_files(files: [cli.File]) -> u8 {
+  claim never uses Stdout except [io.with_stdout]
+  claim before io.with_stdout(_) {
+    io.is_same_file never returned true
+      and every file in files { io.is_same_file(standard_output, file.path()) called }
   }
 
-  if a.size == b.size { none } else { :point_count(a.size, b.size) }
-}
-
-pub fn Difference.describe(self) -> Text {
-  match self {
-    :only_old_refuses => "only the old reader finds it damaged"
-    :only_new_refuses => "only the new reader finds it damaged"
-    :ending => "only one reader finds it cut short"
-    :stroke_count(layer, ours, theirs) => "the {layer.name} has {ours.with_noun("stroke", "strokes")}, but the old reader finds {theirs}"
-    :stroke(layer, i, how) => "the {layer.name}'s stroke {i + 1} {how.describe()}"
+  // It only gives 0 if every file passed, and none of the report was lost.
+  claim if succeeds and result == 0 {
+    io.with_stdout never failed and every file in files { compare_file(file) returned _ }
   }
-}
 
-fn StrokeDifference.describe(self) -> Text {
-  match self {
-    :pen => "has another pen in the old reader"
-    :point_count(ours, theirs) =>
-      "has {ours.with_noun("point", "points")}, but the old reader finds {theirs}"
-    :point(i, a, b) => "has point {i + 1} at {a.x},{a.y}, but the old reader finds {b.x},{b.y}"
+  for file in files { check_not_printing_to(file) }
+
+  var exit_code: u8 = 0
+  for file in files {
+    line = compare_file(file) catch failure {
+      exit_code = max(exit_code, failure.report())
+      continue
+    }
+
+    io.with_stdout(add => add(line.text() + "\n")) catch e {
+      return max(exit_code, Failure.of_io(e).report())
+    }
   }
+
+  exit_code
 }

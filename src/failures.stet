@@ -2,7 +2,7 @@
 import io
 import system
 import tasks
-import ./compare { Difference }
+import ./difference { Difference }
 import ./format { Damage }
 import ./report
 

@@ -1,6 +1,7 @@
 // Keeps standard output and standard error out of notebooks and inputs.
 part of main
 
+import cli
 import file_details
 import io
 import system
@@ -46,6 +47,11 @@ fn refusal(stream: Path, inputs: Inputs) -> LogLine? {
   }
 
   none
+}
+
+// Unlike `refusal`, this covers an input that's a pipe or a device.
+fn check_not_printing_to(file: cli.File) {
+  if is_sent_to(standard_output, file.path()) { fail Failure.of_refusal("standard output", :input) }
 }
 
 // Whether the shell has sent a stream to the file. If the system can't tell, the command goes
