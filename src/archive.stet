@@ -128,7 +128,7 @@ fn archive_file(name: Str, file: io.File, edit destination: Destination) -> Stat
       opened.name == file.name
         and result == converted.status
         and Destination.save(name: places.drawing(name), bytes: converted.drawing) returned _
-        and Destination.save(name: "clean/{name}", bytes: converted.cleaned) returned _
+        and Destination.save(name: places.clean_copy(name), bytes: converted.cleaned) returned _
     }
   }
 
@@ -173,8 +173,8 @@ fn convert(name: Str, file: io.File) -> Converted? {
 
 // Returns none if the file isn't a page. If its start shows that it's damaged, the rest isn't read.
 fn page_bytes(name: Str, file: io.File) -> List<u8>? {
-  start = file.read_exact(0, format.magic.size)
-  if start == format.magic { return file.read_all() }
+  start = start_of(file)
+  if is_notebook(start) { return file.read_all() }
   if not name.lower_ascii().ends_with(".ink") { return none }
 
   start else file.read_all()

@@ -27,12 +27,12 @@ fn Destination.save_page(edit self, name: Str, source: io.Stat, drawing: [u8], c
   ]
   claim before Destination.save(_, place, bytes) {
     (place == places.drawing(name) and bytes == drawing)
-      or (place == "clean/{name}" and bytes == cleaned)
+      or (place == places.clean_copy(name) and bytes == cleaned)
   }
 
   claim before Destination.save(_, _, _) {
     Destination.check_place(name: places.drawing(name), bytes: drawing) returned _
-      and Destination.check_place(name: "clean/{name}", bytes: cleaned) returned _
+      and Destination.check_place(name: places.clean_copy(name), bytes: cleaned) returned _
   }
 
   claim before Destination.save(_, _, _) {
@@ -44,7 +44,7 @@ fn Destination.save_page(edit self, name: Str, source: io.Stat, drawing: [u8], c
   check_name_not_reserved(name)
 
   drawing_name = places.drawing(name)
-  copy_name = "clean/{name}"
+  copy_name = places.clean_copy(name)
   @check_not_source(drawing_name, source)
   @check_not_source(copy_name, source)
   _ = @check_place(drawing_name, drawing)
@@ -97,7 +97,7 @@ fn Destination.check_place(self, name: Str, bytes: [u8]) -> Bool {
 
   file = @folder.open(name)
   if holds(file, bytes) { return true }
-  if file.read_exact(0, format.magic.size) == format.magic {
+  if is_notebook(start_of(file)) {
     fail Failure.of_refusal(logged(@folder.name_of(name)), :replacing_notebook)
   }
 
@@ -111,7 +111,7 @@ fn Destination.check_not_taken(self, place: Str, bytes: [u8]) {
 
   file = @folder.open(place)
   for name in places.pages_drawn_at(place) {
-    theirs = @draw_copy("clean/{name}") else continue
+    theirs = @draw_copy(places.clean_copy(name)) else continue
     if theirs != bytes and holds(file, theirs) {
       fail Failure.of_clash(logged(file.name), logged(name))
     }
@@ -125,7 +125,7 @@ fn Destination.draw_copy(self, name: Str) -> List<u8>? {
   if found?.kind != :file { return none }
 
   file = @folder.open(name)
-  if file.read_exact(0, format.magic.size) != format.magic { return none }
+  if not is_notebook(start_of(file)) { return none }
 
   reading = page.read(file.read_all()) catch Damage(_) { return none }
   svg.drawing(reading.page).into_bytes()
@@ -203,7 +203,7 @@ fn Destination.save(self, name: Str, bytes: [u8]) {
   path = @path.inside(name) else panic("a listed name stays inside its folder")
   full_name = logged(@folder.name_of(name))
   {
-    if is_notebook(path) { return keep_notebook(bytes, path, full_name) }
+    if is_notebook_at(path) { return keep_notebook(bytes, path, full_name) }
     if save_in_turn(bytes, path, full_name, () => @check_not_taken(name, bytes)) { return }
   } catch io.Error { reason: :invalid, .. } {
     // The path is too long for the system, so only the open folder can reach it.

@@ -1,8 +1,15 @@
-// Where an archive keeps each page's drawing.
+// Where an archive keeps each page's clean copy and drawing.
 
 const ink_endings: List<Text> = [".INK", ".INk", ".InK", ".Ink", ".iNK", ".iNk", ".inK", ".ink"]
 
-// The path below DEST, for the page at this path below FOLDER.
+// The copy's path below DEST, for the page at this path below FOLDER.
+pub fn clean_copy(name: Str) -> Text {
+  claim result == "clean/".bytes + name.bytes
+
+  "clean/{name}"
+}
+
+// The drawing's path below DEST, for the same.
 pub fn drawing(name: Str) -> Text {
   claim result
     == "drawings/".bytes

@@ -5,9 +5,15 @@ import cli
 import file_trees
 import io
 
+// Whether a file that begins this way is a notebook: whole, cut short or damaged.
+fn is_notebook(start: [u8]?) -> Bool { start is some(bytes) and bytes.starts_with(format.magic) }
+
+// As much of a file as `is_notebook` needs, or none if it's shorter than that.
+fn start_of(file: io.File) -> List<u8>? { file.read_exact(0, format.magic.size) }
+
 // Only an ordinary file is opened, since reading a pipe or a device could wait.
-fn is_notebook(path: Path) -> Bool {
-  io.stat(path)?.kind == :file and io.open(path).read_exact(0, format.magic.size) == format.magic
+fn is_notebook_at(path: Path) -> Bool {
+  io.stat(path)?.kind == :file and is_notebook(start_of(io.open(path)))
 }
 
 // Succeeds only if the notebook holds these bytes already. One of another size isn't read.
@@ -65,9 +71,7 @@ fn save_in_turn(
       result == bytes and if had is some(before) and before.starts_with("INK1") { result == before }
     }
 
-    if had is some(before) and before.starts_with(format.magic) and before != bytes {
-      fail Failure.of_refusal(name, :replacing_notebook)
-    }
+    if is_notebook(had) and had != bytes { fail Failure.of_refusal(name, :replacing_notebook) }
 
     if had is not none { check() }
     copy bytes
@@ -112,7 +116,7 @@ fn write(bytes: [u8], out: cli.File?, source: cli.File) {
         fail Failure.of_refusal("{target}", :input)
       }
 
-      if is_notebook(target.path()) { return keep_notebook(bytes, target.path(), "{target}") }
+      if is_notebook_at(target.path()) { return keep_notebook(bytes, target.path(), "{target}") }
       if save_in_turn(bytes, target.path(), "{target}", () => {}) { return }
     }
 

@@ -38,7 +38,10 @@ fn refusal(stream: Path, inputs: Inputs) -> LogLine? {
   if inputs.paths.any(path => is_sent_to(stream, path)) { return "that's the file being read" }
 
   if found.size >= format.magic.size {
-    is_refused = is_notebook(stream) catch _ { return "it can't be read, so it may be a notebook" }
+    is_refused = is_notebook(start_of(io.open(stream))) catch _ {
+      return "it can't be read, so it may be a notebook"
+    }
+
     if is_refused { return "that's a notebook" }
   }
 
