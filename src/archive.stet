@@ -97,7 +97,9 @@ fn archive_entries(entries: [Entry], source: io.Folder, edit destination: Destin
 spec fn is_earned(status: Status, name: Str, source: io.Folder) -> Bool {
   if status is :whole | :cut_short {
     any archive_file(archived, file, _) returned outcome {
-      archived == name and file.name == source.name_of(name) and outcome == status
+      archived == name and outcome == status and any io.Folder.open(folder, path) returned opened {
+        folder.name == source.name and path == name and opened.name == file.name
+      }
     }
   }
 }

@@ -31,44 +31,47 @@ fn Destination.save_page(edit self, name: Str, source: io.Stat, drawing: [u8], c
   }
 
   claim before Destination.save(_, _, _) {
-    Destination.check_place(name: places.drawing(name), bytes: drawing) returned _
-      and Destination.check_place(name: places.clean_copy(name), bytes: cleaned) returned _
+    Destination.inspect(name: places.drawing(name), bytes: drawing) returned _
+      and Destination.inspect(name: places.clean_copy(name), bytes: cleaned) returned _
   }
 
   claim before Destination.save(_, _, _) {
-    Destination.check_place(name: places.drawing(name), bytes: drawing) returned true
+    Destination.inspect(name: places.drawing(name), bytes: drawing) returned :saved_already
       or Destination.check_not_taken(place: places.drawing(name), bytes: drawing) returned _
   }
 
-  // Saving a neighbour could take this page's copy for its own leftover, and remove it.
-  check_name_not_reserved(name)
-
   drawing_name = places.drawing(name)
   copy_name = places.clean_copy(name)
+
+  // Nothing is made, not even a folder, if either file would be refused as things stand.
+  check_name_not_reserved(name)
   @check_not_source(drawing_name, source)
   @check_not_source(copy_name, source)
-  _ = @check_place(drawing_name, drawing)
-  _ = @check_place(copy_name, cleaned)
+  _ = @inspect(drawing_name, drawing)
+  _ = @inspect(copy_name, cleaned)
   @make_folders_above(drawing_name)
 
-  // Whose drawing it is depends on the copies, so one turn covers deciding that and saving both
-  // files.
-  _turn = @lock_folder_of(drawing_name)
-  if not @check_place(drawing_name, drawing) {
-    // Another page's copy may be too large for memory, which mustn't stop the run.
-    tasks.isolated(() => @check_not_taken(drawing_name, drawing)) catch tasks.StopReport(stop) {
-      fail Failure.of_stop(logged(@folder.name_of(drawing_name)), stop)
-    }
-
-    @rehearse_save(drawing_name)
-  }
-
+  // Another archive may have saved at the drawing's place since then, so look again once none can.
+  // Whose drawing it is depends on the copies, so the lock is held until both files are saved.
+  _lock = @lock_folder_of(drawing_name)
+  if @inspect(drawing_name, drawing) == :needs_writing { @check_can_draw(drawing_name, drawing) }
   @make_folders_above(copy_name)
 
   // The copy goes first, since it's never replaced. If another run is saving a different page under
-  // this name, only one of the two goes on to the drawing.
+  // this name, only one of the two goes on to the drawing. Each save inspects its place once more,
+  // since `export` and `clean` don't wait for the lock.
   @save(copy_name, cleaned)
   @save(drawing_name, drawing)
+}
+
+// Comes before the copy is saved, so that a page whose drawing will be refused leaves no copy.
+fn Destination.check_can_draw(self, place: Str, drawing: [u8]) {
+  // Another page's copy may be too large for memory, which mustn't stop the run.
+  tasks.isolated(() => @check_not_taken(place, drawing)) catch tasks.StopReport(stop) {
+    fail Failure.of_stop(logged(@folder.name_of(place)), stop)
+  }
+
+  @rehearse_save(place)
 }
 
 // Waits for other runs. It's a folder that's locked, since that makes no file, and so works in an
@@ -85,24 +88,8 @@ fn Destination.check_not_source(self, name: Str, source: io.Stat) {
   }
 }
 
-// Returns whether these bytes are there already. Fails if what's there mustn't be replaced.
-fn Destination.check_place(self, name: Str, bytes: [u8]) -> Bool {
-  found = @folder.stat(name) else return false
-  match found.kind {
-    :file => {}
-    :link => fail @folder.error(name, :link)
-    :folder => fail @folder.error(name, :is_folder)
-    else => fail @folder.error(name, :not_file)
-  }
-
-  file = @folder.open(name)
-  if holds(file, bytes) { return true }
-  if is_notebook(start_of(file)) {
-    fail Failure.of_refusal(logged(@folder.name_of(name)), :replacing_notebook)
-  }
-
-  false
-}
+// Fails if what's there mustn't be replaced.
+fn Destination.inspect(self, name: Str, bytes: [u8]) -> Finding { inspect(@place(name), bytes) }
 
 // Fails if these bytes would replace the drawing of a page that this or any other run has archived.
 // Asking the disk for each copy also finds the pages that only clash where letter case is ignored.
@@ -131,11 +118,6 @@ fn Destination.draw_copy(self, name: Str) -> List<u8>? {
   svg.drawing(reading.page).into_bytes()
 }
 
-// A file of another size isn't read.
-fn holds(file: io.File, bytes: [u8]) -> Bool {
-  file.size() == bytes.size and file.read_all() == bytes
-}
-
 // Takes one level at a time, so that each is synced even if a run that was stopped made it.
 fn Destination.make_folders_above(edit self, name: Str) {
   (parent, _) = name.cut_last('/')
@@ -162,53 +144,57 @@ fn Destination.rehearse_save(self, name: Str) {
 }
 
 fn Destination.save(self, name: Str, bytes: [u8]) {
-  claim never uses files except [
-    files.read,
-    io.Folder.save,
-    io.Folder.sync,
-    io.update,
-    io.sync,
-    io.sync_parent,
-  ]
+  claim never uses files except [files.read, io.Folder.save, io.Folder.sync, io.update]
 
   claim before io.Folder.save(_, saved, contents, _, _) { saved == name and contents == bytes }
   claim before io.update(saved, _, _, _) { saved == @path.inside(name) }
 
   // main's claims say the same of io.update.
-  claim before io.Folder.save(_, saved, _, _, _) {
-    io.Folder.stat(path: saved) returned none
-      or any io.File.read_exact(file, at, size) returned start {
-        file.name == @folder.name_of(saved) and at == 0 and size == 4 and start != "INK1".bytes
-      }
-  }
+  claim before io.Folder.save(_, saved, _, _, _) { found_no_notebook_in(@folder, saved) }
 
   // It only succeeds if its write did, or the file was read and held these bytes.
   claim if succeeds {
     io.Folder.save(path: name, data: bytes) returned _
-      or (any io.File.read_all(file, _) returned contents {
-        file.name == @folder.name_of(name) and contents == bytes
-      })
-      or (@path.inside(name) is some(path)
-        and (keep_notebook(bytes, path) returned _
-          or (save_in_turn(bytes, path) returned true and io.update(path) returned _)))
+      or was_read_as(@folder.name_of(name), bytes)
+      or (@path.inside(name) is some(path) and io.update(path) returned _)
   }
 
-  if @check_place(name, bytes) {
-    // The run that saved it may have been stopped before it reached the disk.
-    @folder.sync(name)
-    @folder.sync(name.cut_last('/').0)
-    return
+  save(@place(name), bytes)
+}
+
+// A file below DEST. It's reached through the open folder, so its path may be of any length.
+type Place { destination: read Destination, name: Str }
+
+fn Destination.place(self, name: Str) -> Place { Place { destination: self, name } }
+
+Place is Target {
+  fn path(self) -> Path {
+    @destination.path.inside(@name) else panic("a listed name stays inside its folder")
   }
 
-  path = @path.inside(name) else panic("a listed name stays inside its folder")
-  full_name = logged(@folder.name_of(name))
-  {
-    if is_notebook_at(path) { return keep_notebook(bytes, path, full_name) }
-    if save_in_turn(bytes, path, full_name, () => @check_not_taken(name, bytes)) { return }
-  } catch io.Error { reason: :invalid, .. } {
-    // The path is too long for the system, so only the open folder can reach it.
+  fn shown(self) -> LogLine { logged(@destination.folder.name_of(@name)) }
+
+  // Fails if there's anything but an ordinary file.
+  fn open(self) -> io.File? {
+    folder = @destination.folder
+    found = try folder.stat(@name)
+    match found.kind {
+      :file => folder.open(@name)
+      :link => fail folder.error(@name, :link)
+      :folder => fail folder.error(@name, :is_folder)
+      else => fail folder.error(@name, :not_file)
+    }
   }
 
-  @check_not_taken(name, bytes)
-  @folder.save(name, bytes)
+  // Even a drawing isn't written again, so that a finished archive may be read-only.
+  fn can_reuse(self, _bytes: [u8]) -> Bool { true }
+
+  fn sync(self) {
+    @destination.folder.sync(@name)
+    @destination.folder.sync(@name.cut_last('/').0)
+  }
+
+  // On a disk that can't lock folders, another archive may have drawn here since `check_can_draw`.
+  fn check_replaceable(self, bytes: [u8]) { @destination.check_not_taken(@name, bytes) }
+  fn write_without_turn(self, bytes: [u8]) { @destination.folder.save(@name, bytes) }
 }

@@ -1,6 +1,6 @@
 // The command line, and the rules that every command keeps. This module's parts do all the reading,
 // saving and printing.
-part archive, compare, destination, listing, reading, saving, streams
+part archive, compare, destination, listing, output, reading, saving, streams
 
 import cli
 import io
@@ -57,12 +57,10 @@ claim before io.save_or_print(saved, _) {
   if saved is some(path) { found_no_notebook(path) }
 }
 
-claim before io.update(path, _, _, _) { found_no_notebook(path) }
-
-spec fn found_no_notebook(path: Path) -> Bool {
-  (any io.stat(asked) returned found { asked == path and found?.kind != :file })
-    or any io.File.read_exact(file, at, size) returned start {
-      file.name == path.display() and at == 0 and size == 4 and start != "INK1".bytes
+claim before io.update(path, _, _, _) {
+  found_no_notebook(path)
+    or any Place.path(place) returned reached {
+      reached == path and found_no_notebook_in(place.destination.folder, place.name)
     }
 }
 
