@@ -36,12 +36,7 @@ fn archive(from: cli.File, to: cli.File) -> u8 {
   {
     source = io.Folder.open_to_read(folder)
     listing = Listing.of(source)
-
-    // There's no message for this one, since it would do the harm itself.
-    if is_sent_under(standard_error, folder, listing) { return failures.not_done }
-    if is_sent_under(standard_output, folder, listing) {
-      fail Failure.of_refusal("standard output", :under_folder)
-    }
+    if refuse_streams_under(folder, listing) is some(exit_code) { return exit_code }
 
     if io.is_within(out, folder) or io.is_within(folder, out) or listing.has(out) {
       fail Failure.of_overlapping_folders()
@@ -56,12 +51,6 @@ fn archive(from: cli.File, to: cli.File) -> u8 {
   } catch io.Error(e) {
     fail Failure.of_io(e)
   }
-}
-
-// Unlike `refusal`, this covers a pipe or a device, and a file that's reached by another mount. As
-// in `is_sent_to`, a question that the system can't answer doesn't stop the command.
-fn is_sent_under(stream: Path, folder: Path, listing: Listing) -> Bool {
-  (listing.has(stream) catch _ { false }) or (io.is_within(stream, folder) catch _ { false })
 }
 
 // Goes on past a page that fails, and returns the highest exit code. Fails if it can't print.

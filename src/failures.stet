@@ -17,6 +17,8 @@ pub type Failure { pub readonly exit_code: u8, pub readonly message: LogLine }
 pub table Refusal    | reason: LogLine {
   input              | "that's the file being read"
   under_folder       | "that's a file under FOLDER"
+  notebook           | "that's a notebook"
+  unreadable         | "it can't be read, so it may be a notebook"
   replacing_notebook | "that's a notebook, so it isn't replaced"
 }
 

@@ -93,14 +93,7 @@ fn main() -> u8 {
     holds_no_notebook(standard_error) and holds_no_notebook(standard_output)
   }
 
-  // There's no message for standard error, since it would do the harm itself.
-  inputs = Inputs.of(Env.args())
-  if refusal(standard_error, inputs) is not none { return failures.not_done }
-  if refusal(standard_output, inputs) is some(reason) {
-    return io.report(failures.not_done, "inkread: standard output: {reason}")
-  }
-
-  run()
+  refuse_streams_at_start(Inputs.of(Env.args())) else run()
 }
 
 // The system has shown that, or can't say what the stream is at all.
