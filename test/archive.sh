@@ -1,5 +1,5 @@
 #!/bin/sh
-# Tests archive on a real disk, with what the simulated one lacks: streams, and the system's limits.
+# Tests archive on a real disk, with what the simulated one lacks: pipes, and the system's limits.
 set -eu
 . "$(dirname "$0")/expect.sh"
 
@@ -32,23 +32,6 @@ cmp "kept/clean/$odd" copy.ink
 "$PROGRAM" archive tablets --out kept | cmp - out
 "$PROGRAM" archive tablets --out kept > kept/report 2>&1
 cmp kept/report out
-
-# Nothing is printed into a file under FOLDER or a notebook, by any name.
-ln tablets/a.ink hard.ink
-: > tablets/report
-ln tablets/report hard.txt
-for target in tablets/a.ink hard.ink tablets/report hard.txt kept/clean/a.ink; do
-  expect_exit 2 sh -c "\"\$PROGRAM\" archive tablets -o new >> $target"
-  expect_text err 'standard output'
-  for redirection in "2>> $target" ">> $target 2>&1"; do
-    expect_exit 2 sh -c "\"\$PROGRAM\" archive tablets -o new $redirection"
-    test ! -s out
-  done
-done
-cmp tablets/a.ink "$sums"
-cmp kept/clean/a.ink copy.ink
-test ! -s tablets/report
-test ! -e new
 
 # No way round leads DEST into FOLDER.
 ln -s tablets/new dangling

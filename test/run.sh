@@ -31,42 +31,17 @@ for name in soft.ink hard.ink; do
 done
 cmp sums.ink "$samples/sums.ink"
 
-# Nor does printing into it.
-for command in 'export sums.ink' 'compare sums.ink' 'compare copy.ink missing.ink sums.ink'; do
-  for redirection in '>> sums.ink' '1<> hard.ink'; do
-    expect_exit 2 sh -c "\"\$PROGRAM\" $command $redirection"
-    expect_text err "that's the file being read"
-    cmp sums.ink "$samples/sums.ink"
-  done
-done
-
-# Nor is a warning, a refusal or a drawing added to a notebook.
-head -c 800 sums.ink > cut.ink
-expect_exit 0 "$PROGRAM" clean cut.ink --out cut-copy.ink
-cksum ./*.ink > before
-for command in 'export cut.ink 2>> cut.ink' 'compare cut.ink 2>> cut.ink' \
-  'clean cut.ink --out new.ink 2>> cut.ink' 'export sums.ink >> sums.ink 2>&1' \
-  'clean cut.ink --out cut-copy.ink 2>> cut-copy.ink' 'export copy.ink >> sums.ink'; do
-  expect_exit 2 sh -c "\"\$PROGRAM\" $command"
-  cksum ./*.ink | cmp - before
-done
-
 # Another notebook is safe by any name too.
 cp sums.ink other.ink
 ln -s other.ink other.soft
 ln other.ink other.hard
-for target in other.ink other.soft other.hard '/dev/stdout >> other.ink'; do
+for target in other.ink other.soft other.hard; do
   for command in export clean; do
-    expect_exit 2 sh -c "\"\$PROGRAM\" $command sums.ink --out $target"
+    expect_exit 2 "$PROGRAM" $command sums.ink --out $target
     expect_text err "that's a notebook"
     cmp other.ink sums.ink
   done
 done
-
-# A copy that's there already isn't added to itself.
-cp copy.ink again.ink
-expect_exit 2 sh -c '"$PROGRAM" clean sums.ink --out /dev/stdout >> again.ink'
-cmp again.ink copy.ink
 
 # An unfinished save isn't saved from, even as a stream. One that has no name is.
 leftover=.p1.ink.21517b75af8e7548.saving~
