@@ -1,26 +1,11 @@
 #!/bin/sh
-# Tests the output and exit codes of the built program, $PROGRAM. It runs in an empty folder.
+# Tests what `--out` does on a real disk, with links, pipes, descriptors and huge files.
 set -eu
 . "$(dirname "$0")/expect.sh"
 
 samples=$(dirname "$0")/../samples
 cp "$samples/sums.ink" .
-
-# The black scribble was undone, and the teacher's tick and cross are three strokes.
-expect_exit 0 "$PROGRAM" export sums.ink --out sums.svg
-test "$(grep -c '#000000' sums.svg)" = 0
-test "$(grep -c '#d62828' sums.svg)" = 3
-
-expect_exit 0 "$PROGRAM" compare sums.ink
-expect_text out 'sums.ink: both readers find the same'
-
-expect_exit 0 "$PROGRAM" clean sums.ink --out copy.ink
-expect_exit 0 "$PROGRAM" export copy.ink
-cmp out sums.svg
-
-# A report that's lost is an output that can't be saved.
-expect_exit 2 sh -c '"$PROGRAM" compare sums.ink sums.ink > /dev/full'
-test "$(cat err)" = 'inkread: "standard output": the disk is full'
+"$PROGRAM" clean sums.ink --out copy.ink
 
 # No other name for the input lets it be overwritten.
 ln -s sums.ink soft.ink
@@ -42,6 +27,17 @@ for target in other.ink other.soft other.hard; do
     cmp other.ink sums.ink
   done
 done
+
+# A copy that's there already isn't added to itself.
+cp copy.ink again.ink
+expect_exit 0 "$PROGRAM" clean sums.ink --out /dev/fd/3 3>> again.ink
+cmp again.ink copy.ink
+
+# A drawing is, if that's what the shell was asked for.
+"$PROGRAM" export sums.ink --out sums.svg
+cp sums.svg twice.svg
+"$PROGRAM" export sums.ink --out /dev/stdout >> twice.svg
+cat sums.svg sums.svg | cmp - twice.svg
 
 # An unfinished save isn't saved from, even as a stream. One that has no name is.
 leftover=.p1.ink.21517b75af8e7548.saving~
@@ -87,9 +83,3 @@ expect_text err "that's a notebook"
 expect_exit 0 "$PROGRAM" clean sums.ink --out huge.other
 cmp huge.other copy.ink
 rm huge.ink
-
-expect_exit 1 "$PROGRAM" export sums.svg
-expect_text err "doesn't start as a notebook file does"
-
-expect_exit 0 "$PROGRAM" --help
-expect_text out usage
