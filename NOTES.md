@@ -15,6 +15,8 @@
 9. A page is reported as whole or cut short only if both readers agree on it, and its own drawing
    and clean copy are both in DEST.
 10. Running the same archive again gives the same report and the same files.
+11. The program reads only what its command line names, what lies under FOLDER and DEST, and its two
+    streams.
 
 ## Other rules
 Pages:

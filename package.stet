@@ -2,8 +2,9 @@ stet 55 sha384:26ddffcae810c9e652173bd82c143449b901fbec22662ef3d37be99e9c436ea6b
 
 // All that this program may access. If its code needs more, stet check says what to add.
 limits src/main.stet
-  // It reads only its arguments, /dev/stdout and /dev/stderr. But `args` allows nothing if the
-  // command line is wrong or asks for help, and the streams are compared with the inputs even then.
+  // It reads only what its command line names, what lies under FOLDER and DEST, and its two
+  // streams. test/reads.sh checks that, since `args` won't do here: it allows nothing if the command
+  // line asks for help or has an unknown option, and an input could then be printed into.
   may read anything
   may edit $--out
   only src/main may use files
