@@ -1,37 +1,20 @@
 // These tests run the real main on a simulated machine.
-import file_details
 import sim
 import server/scenarios {
   CommandResult, main_host, read_file, read_file_bytes, run_command, start_command, write_file,
 }
-import ./helpers { cut_warning, here, notebook_refusal, set_mode }
+import ./helpers {
+  Dot, archive_command, copy_place, cut_warning, dot, drawing_place, here, make_link,
+  notebook_refusal, set_mode, tree,
+}
+import ./main { with_files }
 import ./page { Page }
 import ./places
 import ./samples
 import ./ink
 
-const archive_command = "archive tablets --out kept"
-
-fn with_files(files: [(Str, Str)], scene: fn()) {
-  scenarios.run(main, autostart: false, () => {
-    for (name, contents) in files { write_file(name, contents) }
-    scene()
-  })
-}
-
-fn make_link(target: Path, at: Path) {
-  main_host().edit_disk(disk => {
-    with Fs, Disk, FileInfo, FileControl = edit disk { file_details.make_symlink(target, at) }
-  })
-}
-
-// All that's under a folder, with its sizes, times and inodes.
-fn tree(folder: Path) -> List<(Text, io.Stat)> {
-  main_host().run_function(() => io.walk(folder, _ => true).map(entry => (entry.name, entry.stat)))
-}
-
 test "archive reports on each file, the same each time" with scenarios {
-  files: List<(Str, Str)> = [
+  files: List<(Str, [u8])> = [
     ("tablets/4b/desk 1/p1.ink", "INK1"),
     ("tablets/4b/desk2/p1.ink", "INK1D"),
     ("tablets/4b/desk2/P2.INK", ""),
@@ -65,7 +48,7 @@ test "archive reports on each file, the same each time" with scenarios {
 const torn_message = "damaged at byte 4: the rest isn't the start of a valid record\n"
 
 test "archive goes on past damage, and replaces an older drawing" with scenarios {
-  files: List<(Str, Str)> = [
+  files: List<(Str, [u8])> = [
     ("tablets/a.ink", "INK1 torn"),
     ("tablets/b.ink", "not ink at all"),
     ("tablets/c.ink", "INK1"),
@@ -87,7 +70,7 @@ test "archive goes on past damage, and replaces an older drawing" with scenarios
   })
 }
 
-fn files_with_notebook_at(place: Str) -> List<(Str, Str)> {
+fn files_with_notebook_at(place: Str) -> List<(Str, [u8])> {
   [
     ("tablets/a.ink", "INK1"),
     ("tablets/b.ink", "INK1"),
@@ -121,7 +104,7 @@ test "archive keeps the notebooks that are there, and its copies can be archived
 }
 
 test "drawings drop .ink, and the report and the copies keep it" with scenarios {
-  files: List<(Str, Str)> = [
+  files: List<(Str, [u8])> = [
     ("tablets/4b/p1.ink", "INK1"),
     ("tablets/4b/P2.INK", ""),
     ("tablets/4b/week.2.ink", "INK1D"),
@@ -161,9 +144,10 @@ test "drawings drop .ink, and the report and the copies keep it" with scenarios 
   })
 }
 
-test "the rules for saving apply at a drawing's short name" with scenarios {
+test "a.ink's drawing is saved as a.svg by the usual rules, and a.ink.svg is left alone"
+    with scenarios {
   older = "<svg>an older drawing</svg>\n"
-  files: List<(Str, Str)> = [
+  files: List<(Str, [u8])> = [
     ("tablets/a.ink", "INK1"),
     ("tablets/b.ink", "INK1"),
     ("tablets/c.ink", "INK1"),
@@ -187,7 +171,8 @@ test "the rules for saving apply at a drawing's short name" with scenarios {
   })
 }
 
-test "a notebook at a drawing's long name is no obstacle" with scenarios {
+// Earlier versions saved the drawing of b.ink as b.ink.svg.
+test "a notebook where an earlier version put the drawing is no obstacle" with scenarios {
   with_files(files_with_notebook_at("kept/drawings/b.ink.svg"), () => {
     expect run_command(archive_command) == CommandResult {
       exit_code: 2,
@@ -201,14 +186,6 @@ test "a notebook at a drawing's long name is no obstacle" with scenarios {
       stdout: "a.ink: cut short\nb.ink: cut short\nd.ink: cut short\n"
         + "whole 0, cut short 3, damaged 0, failed 0, skipped 0\n",
     }
-  })
-}
-
-test "export saves under exactly the name that it's given" with scenarios {
-  out = each("b.ink", "b.ink.svg")
-  with_files([("work/a.ink", "INK1")], () => {
-    expect run_command("export work/a.ink --out work/{out}").exit_code == 0
-    expect tree("work").map(entry => entry.0) == ["a.ink", out]
   })
 }
 
@@ -233,7 +210,7 @@ test "archive saves just what export and clean give" (seed: u64, cut: u8) with s
 }
 
 test "what can't be read fails, and links are skipped" with scenarios {
-  files: List<(Str, Str)> = [
+  files: List<(Str, [u8])> = [
     ("tablets/a\n.txt", ""),
     ("tablets/b/a.ink", ""),
     ("tablets/b.ink", "IN"),
@@ -334,12 +311,6 @@ test "if a drawing has the name of a folder of pages, the second one fails" with
   })
 }
 
-// A page of one dot, which is its own clean copy, and its drawing.
-fn dot(x: ink.X) -> (List<u8>, Text) {
-  actions = [samples.draw(:pupil, [(x, 1)])]
-  (Old.record(actions), svg.drawing(page.replay(actions)))
-}
-
 test "if two pages need one place for different drawings, the second one fails" with scenarios {
   (first, second, drawn) = each(
     ("a.INK", "a.ink", "a.svg"),
@@ -350,8 +321,8 @@ test "if two pages need one place for different drawings, the second one fails" 
   )
 
   with_files([], () => {
-    write_file("tablets/{first}", dot(1).0)
-    write_file("tablets/{second}", dot(2).0)
+    write_file("tablets/{first}", dot(1).notebook)
+    write_file("tablets/{second}", dot(2).notebook)
     outcome = CommandResult {
       exit_code: 2,
       stdout: "{first}: whole\n{second}: failed\n"
@@ -361,7 +332,7 @@ test "if two pages need one place for different drawings, the second one fails" 
     }
 
     expect run_command(archive_command) == outcome
-    expect read_file("kept/drawings/{drawn}") == dot(1).1
+    expect read_file("kept/drawings/{drawn}") == dot(1).drawing
     expect read_file_bytes("kept/clean/{second}") is none
     before = tree(".")
     expect run_command(archive_command) == outcome and tree(".") == before
@@ -370,7 +341,7 @@ test "if two pages need one place for different drawings, the second one fails" 
 
 test "pages that look the same share a drawing, and other files don't take its place"
     with scenarios {
-  files: List<(Str, Str)> = [
+  files: List<(Str, [u8])> = [
     ("tablets/a", "not a page"),
     ("tablets/a.INK", "INK1 torn"),
     ("kept/clean/a.INk", "INK1 torn"),
@@ -380,7 +351,7 @@ test "pages that look the same share a drawing, and other files don't take its p
   ]
 
   with_files(files, () => {
-    write_file("tablets/a.INk", dot(1).0)
+    write_file("tablets/a.INk", dot(1).notebook)
     for _ in 0..2 {
       expect run_command(archive_command).stdout
         == "a: skipped\na.INK: damaged\na.INk: failed\na.Ink: cut short\na.ink: cut short\n"
@@ -405,7 +376,7 @@ test "every page that's reported as whole keeps its own files, as more pages arr
     for run, (choice, is_left) in choices {
       (name, drawn) = names[choice % 5]
       x: ink.X = if is_left { 1 } else { 2 }
-      write_file("from{run % 2}/{name}", dot(x).0)
+      write_file("from{run % 2}/{name}", dot(x).notebook)
       command = "archive from{run % 2} -o kept"
       outcome = run_command(command)
       if outcome.stdout.lines().has("{name}: whole") { archived.push((name, drawn, x)) }
@@ -416,32 +387,33 @@ test "every page that's reported as whole keeps its own files, as more pages arr
 
     expect not archived.is_empty()
     for (name, drawn, x) in archived {
-      expect read_file_bytes("kept/clean/{name}") == dot(x).0
-      expect read_file("kept/drawings/{drawn}.svg") == dot(x).1
+      expect read_file_bytes("kept/clean/{name}") == dot(x).notebook
+      expect read_file("kept/drawings/{drawn}.svg") == dot(x).drawing
     }
   })
 }
 
-test "a drawing under its long name stays, even if another page needs that name" with scenarios {
-  with_files([("kept/drawings/a.ink.svg", dot(1).1)], () => {
-    for name in ["tablets/a.ink", "kept/clean/a.ink"] { write_file(name, dot(1).0) }
-    write_file("tablets/a.ink.ink", dot(2).0)
+// Earlier versions saved the drawing of a.ink as a.ink.svg, which is now the place of a.ink.ink's.
+test "an earlier version's drawing stays, even if another page needs its name" with scenarios {
+  with_files([("kept/drawings/a.ink.svg", dot(1).drawing)], () => {
+    for name in ["tablets/a.ink", "kept/clean/a.ink"] { write_file(name, dot(1).notebook) }
+    write_file("tablets/a.ink.ink", dot(2).notebook)
     expect run_command(archive_command).stdout
       == "a.ink: whole\na.ink.ink: failed\nwhole 1, cut short 0, damaged 0, failed 1, skipped 0\n"
-    for name in ["a.svg", "a.ink.svg"] { expect read_file("kept/drawings/{name}") == dot(1).1 }
+    for name in ["a.svg", "a.ink.svg"] {
+      expect read_file("kept/drawings/{name}") == dot(1).drawing
+    }
 
     scenarios.remove_file("kept/drawings/a.ink.svg")
     expect run_command(archive_command).exit_code == 0
-    expect read_file("kept/drawings/a.ink.svg") == dot(2).1
+    expect read_file("kept/drawings/a.ink.svg") == dot(2).drawing
   })
 }
 
-const copy_place = "kept/clean/4b/a.ink"
-const drawing_place = "kept/drawings/4b/a.svg"
 const one_whole = "4b/a.ink: whole\nwhole 1, cut short 0, damaged 0, failed 0, skipped 0\n"
 
 test "whatever stops a run, no file is half written, and the next run finishes" with scenarios {
-  (notebook, drawing) = dot(1)
+  Dot { notebook, drawing } = dot(1)
   older: Str? = each(none, "an older drawing")
   with_files([], () => {
     write_file("tablets/4b/a.ink", notebook)
@@ -466,8 +438,8 @@ test "whatever stops a run, no file is half written, and the next run finishes" 
 test "two archives at once act as if one ran after the other" with scenarios {
   other = each("tablets", "others")
   with_files([], () => {
-    write_file("tablets/4b/a.ink", dot(1).0)
-    write_file("others/4b/a.ink", dot(2).0)
+    write_file("tablets/4b/a.ink", dot(1).notebook)
+    write_file("others/4b/a.ink", dot(2).notebook)
     scenarios.check_concurrent(archive_command, "archive {other} -o kept")
   })
 }
@@ -476,8 +448,8 @@ test "of two archives at once that need one drawing's place, just one gets it" w
   can_lock_folders = each(true, false)
   with_files([], () => {
     main_host().edit_disk(disk => { disk.has_flock = can_lock_folders })
-    write_file("tablets/4b/a.ink", dot(1).0)
-    write_file("others/4b/a.INK", dot(2).0)
+    write_file("tablets/4b/a.ink", dot(1).notebook)
+    write_file("others/4b/a.INK", dot(2).notebook)
     operation = each(1..=160)
     (ours, theirs) = sim.pause_at_file_operation(
       operation,
@@ -488,9 +460,9 @@ test "of two archives at once that need one drawing's place, just one gets it" w
 
     if operation == 160 { expect theirs is none }  // So no operation was left out.
     if theirs?.exit_code == 0 {
-      expect ours.exit_code == 2 and read_file(drawing_place) == dot(2).1
+      expect ours.exit_code == 2 and read_file(drawing_place) == dot(2).drawing
     } else {
-      expect ours.exit_code == 0 and read_file(drawing_place) == dot(1).1
+      expect ours.exit_code == 0 and read_file(drawing_place) == dot(1).drawing
     }
   })
 }
@@ -498,8 +470,8 @@ test "of two archives at once that need one drawing's place, just one gets it" w
 test "archive doesn't destroy a copy that clean saves meanwhile" with scenarios {
   place = each(copy_place, drawing_place)
   with_files([(place, "older")], () => {
-    write_file("tablets/4b/a.ink", dot(1).0)
-    write_file("other.ink", dot(2).0)
+    write_file("tablets/4b/a.ink", dot(1).notebook)
+    write_file("other.ink", dot(2).notebook)
     operation = each(1..=220)
     (_, cleaning) = sim.pause_at_file_operation(
       operation,
@@ -509,7 +481,7 @@ test "archive doesn't destroy a copy that clean saves meanwhile" with scenarios 
     )
 
     if operation == 220 { expect cleaning is none }  // So no operation was left out.
-    expect (cleaning?.exit_code == 0) == (read_file_bytes(place) == dot(2).0)
+    expect (cleaning?.exit_code == 0) == (read_file_bytes(place) == dot(2).notebook)
   })
 }
 
@@ -605,9 +577,9 @@ test "whatever happens to FOLDER before the counts, 0 means that all of it was a
     with scenarios {
   upheaval = each(Upheaval.all)
   with_files([], () => {
-    write_file("tablets/4b/a.ink", dot(1).0)
+    write_file("tablets/4b/a.ink", dot(1).notebook)
     write_file("tablets/4c/a.ink", "")
-    write_file("spare/4b/a.ink", dot(2).0)
+    write_file("spare/4b/a.ink", dot(2).notebook)
     write_file("tablets/notes", "")
 
     // Most of a run's operations are saves, which all see FOLDER alike.
@@ -654,9 +626,9 @@ test "a FOLDER that can't be listed at the end has to be archived again" with sc
 }
 
 test "a drawing that export saved isn't claimed while another run is replacing it" with scenarios {
-  with_files([(drawing_place, dot(1).1)], () => {
-    write_file("others/4b/a.INK", dot(1).0)
-    write_file("tablets/4b/a.ink", dot(2).0)
+  with_files([(drawing_place, dot(1).drawing)], () => {
+    write_file("others/4b/a.INK", dot(1).notebook)
+    write_file("tablets/4b/a.ink", dot(2).notebook)
     operation = each(1..=260)
     (ours, theirs) = sim.pause_at_file_operation(
       operation,
@@ -667,9 +639,9 @@ test "a drawing that export saved isn't claimed while another run is replacing i
 
     if operation == 260 { expect theirs is none }  // So no operation was left out.
     if theirs?.exit_code == 0 {
-      expect ours.exit_code == 2 and read_file(drawing_place) == dot(1).1
+      expect ours.exit_code == 2 and read_file(drawing_place) == dot(1).drawing
     } else {
-      expect ours.exit_code == 0 and read_file(drawing_place) == dot(2).1
+      expect ours.exit_code == 0 and read_file(drawing_place) == dot(2).drawing
     }
   })
 }
@@ -679,11 +651,11 @@ test "whatever is in a drawing's place, two runs that need it act as if one came
     with scenarios {
   set_time_limit(120s)
   dest = each("kept", "{"k".repeat(254)}/".repeat(16) + "kept-deep")
-  before: Text? = each(none, "an older drawing", dot(1).1, dot(2).1)
+  before: Text? = each(none, "an older drawing", dot(1).drawing, dot(2).drawing)
   theirs: ink.X = each(1, 2)
   with_files([], () => {
-    write_file("tablets/a.ink", dot(1).0)
-    write_file("others/a.INK", dot(theirs).0)
+    write_file("tablets/a.ink", dot(1).notebook)
+    write_file("others/a.INK", dot(theirs).notebook)
     if before is some(text) {
       main_host().run_function(() => {
         folder = io.Folder.open_or_create(here(dest))
@@ -709,7 +681,7 @@ test "a link to nothing in a page's place is called a link" with scenarios {
 }
 
 test "pages that look the same share a drawing that's there without a copy" with scenarios {
-  files: List<(Str, Str)> = [
+  files: List<(Str, [u8])> = [
     ("tablets/4b/p1.INK", "INK1"),
     ("tablets/4b/p1.ink", "INK1D"),
     ("tablets/4c/list.txt", "no pages\n"),

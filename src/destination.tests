@@ -1,9 +1,6 @@
 import file_details
 import system { FakeDisk }
-import ./helpers { here }
-
-const drawing_place = "kept/drawings/4b/a.svg"
-const copy_place = "kept/clean/4b/a.ink"
+import ./helpers { copy_place, drawing_place, here }
 
 fn save_sample(name: Str = "4b/a.ink") {
   if not io.exists("source") { io.save("source", "INK1 copy") }

@@ -1,6 +1,26 @@
 // For the tests of the commands and their files.
 import file_details
+import io
 import server/scenarios { CommandResult, main_host }
+import ./ink
+import ./old { Old }
+import ./page
+import ./samples
+import ./svg
+
+pub const archive_command = "archive tablets --out kept"
+
+// Where that command saves the page tablets/4b/a.ink.
+pub const copy_place = "kept/clean/4b/a.ink"
+pub const drawing_place = "kept/drawings/4b/a.svg"
+
+// A page of one dot. Its notebook is its own clean copy.
+pub data Dot { notebook: List<u8>, drawing: Text }
+
+pub fn dot(x: ink.X) -> Dot {
+  actions = [samples.draw(:pupil, [(x, 1)])]
+  Dot { notebook: Old.record(actions), drawing: svg.drawing(page.replay(actions)) }
+}
 
 pub fn here(name: Str) -> Path {
   folder: Path = "."
@@ -11,6 +31,17 @@ pub fn set_mode(name: Str, mode: Int) {
   main_host().edit_disk(disk => {
     with Fs, Disk, FileInfo, FileControl = edit disk { file_details.chmod(here(name), mode) }
   })
+}
+
+pub fn make_link(target: Path, at: Path) {
+  main_host().edit_disk(disk => {
+    with Fs, Disk, FileInfo, FileControl = edit disk { file_details.make_symlink(target, at) }
+  })
+}
+
+// All that's under a folder, with its sizes, times and inodes.
+pub fn tree(folder: Path) -> List<(Text, io.Stat)> {
+  main_host().run_function(() => io.walk(folder, _ => true).map(entry => (entry.name, entry.stat)))
 }
 
 pub fn cut_warning(name: Str) -> Text {

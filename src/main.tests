@@ -5,9 +5,17 @@ import server/scenarios {
   CommandResult, check_all_or_nothing, check_concurrent, main_host, read_file, read_file_bytes,
   run_command, write_file,
 }
-import ./helpers { cut_warning, here, notebook_refusal, set_mode }
+import ./helpers { cut_warning, here, make_link, notebook_refusal, set_mode, tree }
 import ./page { Page }
 import ./samples { draw, erase, stroke }
+
+// Runs the scene on a new machine that has these files. The archive's tests use it too.
+pub fn with_files(files: [(Str, [u8])], scene: fn()) {
+  scenarios.run(main, autostart: false, () => {
+    for (name, contents) in files { write_file(name, contents) }
+    scene()
+  })
+}
 
 // The pupil erases the middle of a line, across the teacher's dot, and then undoes a dot.
 fn homework() -> List<u8> {
@@ -32,12 +40,7 @@ fn with_tool(scene: fn()) {
   whole = homework()
   var bad = copy whole
   bad[54] ^= 1
-  scenarios.run(main, autostart: false, () => {
-    write_file("in", whole)
-    write_file("cut", whole[..whole.size - 11])
-    write_file("bad", bad)
-    scene()
-  })
+  with_files([("in", whole), ("cut", whole[..whole.size - 11]), ("bad", bad)], scene)
 }
 
 const bad_message = "inkread: bad: damaged at byte 46: a record fails its check\n"
@@ -47,6 +50,14 @@ test "export prints or saves the ink that's left" with scenarios {
     expect run_command("export in") == CommandResult { stdout: svg.drawing(finished()) }
     expect run_command("export in --out a.svg") == CommandResult {}
     expect read_file("a.svg") == svg.drawing(finished())
+  })
+}
+
+test "export saves under exactly the name that it's given" with scenarios {
+  out = each("b.ink", "b.ink.svg")
+  with_files([("work/a.ink", "INK1")], () => {
+    expect run_command("export work/a.ink --out work/{out}").exit_code == 0
+    expect tree("work").map(entry => entry.0) == ["a.ink", out]
   })
 }
 
@@ -112,11 +123,7 @@ test "a save replaces any file but a notebook, and never changes one" (tail: Lis
   with_tool(() => {
     expect run_command("{command} -o new") == CommandResult {}
     output = read_file_bytes("new") else panic("it was just saved")
-    main_host().edit_disk(disk => {
-      with Fs, Disk, FileInfo, FileControl = edit disk {
-        file_details.make_symlink("there", "link")
-      }
-    })
+    make_link("there", "link")
 
     var changed = copy output
     changed[output.size - 1] ^= 1
@@ -378,11 +385,13 @@ test "whatever a stopped save leaves, no command that reads it by any name harms
     name = "work/{left else return}"
     contents = read_by_any_name(name)
     main_host().run_function(() => {
+      // make_link can't lead to a name that came from a listing.
       file_details.make_symlink_below(io.Folder.open_to_edit("."), "soft", name)
-      file_details.make_symlink("soft", "softer")
-      file_details.make_symlink("work", "folder")
       file_details.make_hard_link(here(name), "hard")
     })
+
+    make_link("soft", "softer")
+    make_link("work", "folder")
 
     // A hard link keeps its file when the save takes the other name, so it goes last.
     for input in [name[..], name.replace("work", "folder"), "soft", "softer", "hard"] {
