@@ -2,14 +2,12 @@
 // have pages whose names clash, runs at once, and changes to FOLDER during a run.
 import server/scenarios { CommandResult, read_file, read_file_bytes, run_command, write_file }
 import ./helpers {
-  Dot, archive_command, copy_place, cut_warning, dot, drawing_place, here, make_link,
-  notebook_refusal, set_mode, tree,
+  Dot, archive_command, copy_place, cut_warning, dot, drawing_place, here, leftover, make_link,
+  notebook_refusal, rename_refusal, set_mode, torn_message, tree,
 }
 import ./main { with_files }
 import ./page { Page }
 import ./samples
-
-const torn_message = "damaged at byte 4: the rest isn't the start of a valid record\n"
 
 const one_whole = "4b/a.ink: whole\nwhole 1, cut short 0, damaged 0, failed 0, skipped 0\n"
 
@@ -120,6 +118,21 @@ test "archive saves just what export and clean give" (seed: u64, cut: u8) with s
   })
 }
 
+test "a backslash or a tab in a name is escaped, and a letter isn't" with scenarios {
+  files: List<(Str, [u8])> = [
+    ("tablets/a\\b.ink", "IN"),
+    ("tablets/a\tb.ink", "INK1"),
+    ("tablets/Zoë.ink", "INK1D"),
+  ]
+
+  with_files(files, () => {
+    expect run_command(archive_command) == CommandResult {
+      stdout: "Zoë.ink: cut short\na\\x09b.ink: cut short\na\\\\b.ink: cut short\n"
+        + "whole 0, cut short 3, damaged 0, failed 0, skipped 0\n",
+    }
+  })
+}
+
 test "an empty folder has only its counts" with scenarios {
   with_files([("tablets/4b/gone", "")], () => {
     scenarios.remove_file("tablets/4b/gone")
@@ -210,6 +223,7 @@ test "archive refuses folders that overlap or aren't folders, and makes nothing"
     ("link -o tablets", "inside the other"),
     ("tablets/4b -o tablets/4b/..", "inside the other"),
     ("tablets -o .", "inside the other"),
+    ("tablets/4b --out tablets", "inside the other"),
     ("missing -o kept", "no such file"),
     ("file -o kept", "folder"),
     ("tablets -o file", "file"),
@@ -302,6 +316,30 @@ test "a notebook where an earlier version put the drawing is no obstacle" with s
     expect run_command("archive kept/clean --out second") == CommandResult {
       stdout: "a.ink: cut short\nb.ink: cut short\nd.ink: cut short\n"
         + "whole 0, cut short 3, damaged 0, failed 0, skipped 0\n",
+    }
+  })
+}
+
+test "a page fails if it's named as an unfinished save, or a folder is in its place"
+    with scenarios {
+  files: List<(Str, [u8])> = [
+    ("tablets/{leftover}", "INK1"),
+    ("tablets/a.ink", "INK1"),
+    ("tablets/b.ink", "INK1D"),
+    ("kept/drawings/a.svg/note.txt", "mine\n"),
+  ]
+
+  with_files(files, () => {
+    expect run_command(archive_command) == CommandResult {
+      exit_code: 2,
+      stdout: "{leftover}: failed\na.ink: failed\nb.ink: cut short\n"
+        + "whole 0, cut short 1, damaged 0, failed 2, skipped 0\n",
+      stderr: rename_refusal(leftover) + "inkread: a.ink: \"kept/drawings/a.svg\": it's a folder\n",
+    }
+
+    expect run_command("archive kept --out second") == CommandResult {
+      stdout: "clean/b.ink: cut short\ndrawings/a.svg/note.txt: skipped\ndrawings/b.svg: skipped\n"
+        + "whole 0, cut short 1, damaged 0, failed 0, skipped 2\n",
     }
   })
 }

@@ -35,9 +35,12 @@ test "if two pages need one place for different drawings, the second one fails" 
 }
 
 test "if a drawing has the name of a folder of pages, the second one fails" with scenarios {
-  with_files([("tablets/a.ink", ""), ("tablets/a.svg/b.ink", "")], () => {
+  blank = each("", "INK1")
+  with_files([("tablets/a.ink", blank), ("tablets/a.svg/b.ink", blank)], () => {
     for _ in 0..2 {
-      expect run_command(archive_command).stdout
+      outcome = run_command(archive_command)
+      expect outcome.exit_code == 2 and outcome.stderr.starts_with("inkread: a.svg/b.ink: ")
+      expect outcome.stdout
         == "a.ink: cut short\na.svg/b.ink: failed\n"
           + "whole 0, cut short 1, damaged 0, failed 1, skipped 0\n"
       expect tree("kept/clean").map(entry => entry.0) == ["a.ink"]

@@ -14,6 +14,12 @@ pub const archive_command = "archive tablets --out kept"
 pub const copy_place = "kept/clean/4b/a.ink"
 pub const drawing_place = "kept/drawings/4b/a.svg"
 
+// The name of the hidden file that a stopped save of p1.ink leaves.
+pub const leftover = ".p1.ink.21517b75af8e7548.saving~"
+
+// What's wrong with the file "INK1 torn".
+pub const torn_message = "damaged at byte 4: the rest isn't the start of a valid record\n"
+
 // A page of one dot. Its notebook is its own clean copy.
 pub data Dot { notebook: List<u8>, drawing: Text }
 
@@ -46,6 +52,10 @@ pub fn tree(folder: Path) -> List<(Text, io.Stat)> {
 
 pub fn cut_warning(name: Str) -> Text {
   "inkread: {name}: cut short, so this is the page as of its last complete action\n"
+}
+
+pub fn rename_refusal(name: Str) -> Text {
+  "inkread: {name}: that name is for unfinished saves, so rename it\n"
 }
 
 pub fn notebook_refusal(name: Str) -> CommandResult {

@@ -5,7 +5,10 @@ import server/scenarios {
   CommandResult, check_all_or_nothing, check_concurrent, main_host, read_file, read_file_bytes,
   run_command, write_file,
 }
-import ./helpers { cut_warning, here, make_link, notebook_refusal, set_mode, tree }
+import ./helpers {
+  cut_warning, here, leftover, make_link, notebook_refusal, rename_refusal, set_mode, torn_message,
+  tree,
+}
 import ./page { Page }
 import ./samples { draw, erase, stroke }
 
@@ -101,6 +104,15 @@ test "the file being read is never overwritten" with scenarios {
     expect run_command("{command} in -o ./in")
       == CommandResult { exit_code: 2, stderr: "inkread: ./in: that's the file being read\n" }
     expect read_file_bytes("in") == homework()
+  })
+}
+
+test "the file being read is refused even if it's its own clean copy" with scenarios {
+  with_files([("a.ink", "INK1")], () => {
+    expect run_command("clean a.ink --out ./a.ink") == CommandResult {
+      exit_code: 2,
+      stderr: cut_warning("a.ink") + "inkread: ./a.ink: that's the file being read\n",
+    }
   })
 }
 
@@ -211,6 +223,18 @@ test "compare reports on every file, even after one that fails" with scenarios {
   })
 }
 
+test "compare exits with the highest code of its files" with scenarios {
+  with_files([("torn.ink", "INK1 torn"), ("a.ink", "INK1D")], () => {
+    expect run_command("compare torn.ink missing.ink a.ink") == CommandResult {
+      exit_code: 2,
+      stdout: "a.ink: both readers find the same 0 points in 0 strokes\n",
+      stderr: "inkread: torn.ink: {torn_message}"
+        + "inkread: \"missing.ink\": no such file or folder\n"
+        + cut_warning("a.ink"),
+    }
+  })
+}
+
 test "compare fails if the old reader finds something else" with scenarios {
   with_tool(() => {
     Old.read.answer_next(Reading { page: Page { ..finished(), teacher: [] }, is_cut_short: false })
@@ -267,10 +291,8 @@ test "a cut or damaged notebook is kept, and an older drawing is replaced" with 
       }
     }
 
-    expect run_command("clean torn.bak --out b.ink") == CommandResult {
-      exit_code: 1,
-      stderr: "inkread: torn.bak: damaged at byte 4: the rest isn't the start of a valid record\n",
-    }
+    expect run_command("clean torn.bak --out b.ink")
+      == CommandResult { exit_code: 1, stderr: "inkread: torn.bak: {torn_message}" }
 
     expect read_file("a.ink") == "INK1D" and read_file("b.ink") == "INK1"
     expect read_file("torn.bak") == "INK1 torn"
@@ -324,12 +346,6 @@ test "two commands that replace one file don't destroy each other's copy" with s
   })
 }
 
-const leftover = ".p1.ink.21517b75af8e7548.saving~"
-
-fn rename_refusal(name: Str) -> Text {
-  "inkread: {name}: that name is for unfinished saves, so rename it\n"
-}
-
 test "an unfinished save is read, but has to be renamed before it's saved from" with scenarios {
   (command, name, contents, out) =
     each(("clean", "{leftover}", "INK1D", "p1.ink"), ("export", "4b/{leftover}", "INK1", "p1.svg"))
@@ -349,6 +365,13 @@ test "an unfinished save is read, but has to be renamed before it's saved from" 
       stdout: svg.drawing(Page { pupil: [], teacher: [] }),
       stderr: cut_warning(name),
     }
+  })
+}
+
+test "an unfinished save that's damaged is reported as damaged" with scenarios {
+  with_files([(leftover, "INK1 torn")], () => {
+    expect run_command("clean {leftover} --out p1.ink")
+      == CommandResult { exit_code: 1, stderr: "inkread: {leftover}: {torn_message}" }
   })
 }
 
