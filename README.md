@@ -1,124 +1,82 @@
 # inkread
-Reads the handwriting files of a retired classroom tablet notebook. A file is one page's history of
-drawing, erasing, moving and undoing. inkread replays it, and keeps only the ink that was left on
-the pupil's and teacher's layers.
+inkread rescues pupils' handwriting from a classroom tablet notebook that's being retired. The tablets
+saved each page as a file that holds its whole history of drawing, erasing, moving and undoing.
+inkread replays that history, and keeps only the ink that was left on the pupil's and the teacher's
+layers.
 
-Building it needs a C compiler. Ship the whole of out/.
+Its main job is to archive a folder of those files. For each page, it checks that the notebook's old
+reader finds the same ink, and then saves two files:
+- The **drawing** is an A4 picture of the page, in SVG.
+- The **clean copy** is a notebook file that has the same ink and none of the history.
+
+## Building it
+You need Stet and a C compiler. To use the program somewhere else, copy the whole of out/.
 
     stet release -o out/inkread
 
-    out/inkread export samples/sums.ink --out /tmp/sums.svg
-    out/inkread clean samples/sums.ink --out /tmp/clean.ink
-    out/inkread compare samples/sums.ink /tmp/clean.ink
-    out/inkread archive samples --out /tmp/kept
-
-- `export` draws the page as an A4 SVG, with a group for each layer. Without `--out`, it prints it.
-- `clean` has the old recorder write a file with the same strokes and none of the history.
-- `compare` checks that the old reader finds the same strokes, pens and points in each file.
-- `archive` does all three for every page under a folder, as described below.
-
-`--out` never replaces the input or another notebook, which is any ordinary file that begins with
-`INK1`: whole, cut short or damaged, by any name or link. Both are refused with 2, and so is an
-ordinary file that can't be read. There's no option to force it, so delete the file if you mean to.
-If another notebook already holds exactly what would be saved, the command succeeds, so `clean` can
-be run twice. Any other file is replaced, and pipes and devices are just written to.
-
-A save that's stopped may leave a hidden file, such as `.p1.ink.21517b75af8e7548.saving~`, which the
-next save to that place removes. To rescue one, rename it first. With `--out`, an input that has such
-a name, or is a symbolic link to one, is refused with 2. `archive` fails a page of that name.
-
-If standard output or standard error goes to any notebook, to an input, or to a file under an
-archive's FOLDER, the command exits with 2 and saves nothing. The same goes for a file of four bytes
-or more that can't be read, such as another user's log, since it may be a notebook. That comes before
-help and any other error. The reason goes to standard error, unless that's such a file too. This can't
-save a file from the shell's `>`, which empties it before inkread starts.
-
-A file that's cut short gives the page as of its last complete action, with a warning, and exits with
-0. Its clean copy has no closing record, so it's cut short too, and gives the same warning.
-
-The exit code is 1 for a damaged file, 2 for a wrong argument or a file that can't be read or saved,
-and 3 if the readers differ or a clean copy reads back wrong. If the old library runs out of memory,
-`compare` and `clean` stop with 101, and save nothing.
-
 ## Archiving a folder
-`archive FOLDER --out DEST` looks at everything under FOLDER, hidden files too. A page is an ordinary
-file that begins with `INK1`, or whose name ends in `.ink` in any letter case. If both readers agree
-on the page at PATH, it saves a drawing and the copy `DEST/clean/PATH`, by the rules above.
-Neither is written if either place is refused, isn't an ordinary file, or lies behind a link below
-DEST. It's safe to run again, and that finishes a run that was stopped.
+Finish copying from the tablets first, and then run `inkread archive FOLDER --out DEST`. It changes
+nothing in FOLDER. It's safe to run it again, and that also finishes a run that was stopped.
 
-**Finish copying from the tablets first.** After its report, a run lists FOLDER again. If a file
-there has no line, because it was added, renamed or put in another's place, the run says that FOLDER
-changed and must be archived again. It then exits with 2, or 3 if a page called for that. A run can't
-notice:
-- a file whose contents change after it was read, such as a page that was still being copied, and
-  was archived as cut short
-- a file that's deleted and made again under the same name, if the disk gives it the same inode
-- a file that comes and goes between the two listings, or is removed after it was read
-- anything that arrives once the last listing has passed its folder, or that a shared drive isn't
-  showing yet
+You can try this example from the project's top folder. It makes a class with a whole page, a page
+that was cut short and a file that isn't a page, and archives it.
 
-To find a page's drawing, look at the same path under `DEST/drawings`, with `.svg` in place of a final
-`.ink` in any letter case. Any other page has `.svg` added, and so does one whose whole name is `.ink`.
+    $ mkdir -p tmp/tablets/4b
+    $ cp samples/sums.ink tmp/tablets/4b/ada.ink
+    $ head -c 800 samples/sums.ink > tmp/tablets/4b/ben.ink
+    $ echo 'Ada and Ben' > tmp/tablets/4b/list.txt
+    $ out/inkread archive tmp/tablets --out tmp/kept
+    4b/ada.ink: whole
+    4b/ben.ink: cut short
+    4b/list.txt: skipped
+    whole 1, cut short 1, damaged 0, failed 0, skipped 1
 
-| The page, below FOLDER | Its drawing, below DEST/drawings |
-|-|-|
-| `4b/p1.ink` | `4b/p1.svg` |
-| `term.ink/P2.INK` | `term.ink/P2.svg` |
-| `4b/p3.ink.bak` | `4b/p3.ink.bak.svg` |
-| `4b/.ink` | `4b/.ink.svg` |
+It leaves the clean copies in one folder and the drawings in another, laid out as FOLDER is.
 
-So `p1`, `p1.INK` and `p1.ink` in one folder all need `p1.svg`. They share it if their drawings are
-the same. Otherwise the first to be archived keeps it, for as long as its clean copy is in DEST, and
-the others fail until you rename them. Drawings that earlier versions saved, such as `p1.ink.svg`,
-stay where they are. If a page `p1.ink.ink` fails because it needs that name, move the old drawing.
+    $ find tmp/kept -type f | sort
+    tmp/kept/clean/4b/ada.ink
+    tmp/kept/clean/4b/ben.ink
+    tmp/kept/drawings/4b/ada.svg
+    tmp/kept/drawings/4b/ben.svg
 
-It prints `PATH: STATUS` for everything but folders, sorted by PATH's bytes, and then the counts.
+The report has a line for every file under FOLDER, even a hidden one, and ends with the counts. A
+page is an ordinary file that begins with `INK1`, or whose name ends in `.ink` in any letter case.
 
-| Status | Meaning | Exit code |
+| Status | What it means | Exit code |
 |-|-|-|
-| `whole`, `cut short` | Both files are in place. | 0 |
-| `damaged` | Nothing was saved. | 1 |
+| `whole` | The drawing and the clean copy are both in DEST. | 0 |
+| `cut short` | The file stops early. Both were saved, as of its last complete action. | 0 |
+| `skipped` | It isn't a page. Links, pipes and devices are never followed or opened. | 0 |
+| `damaged` | The file is corrupt, so nothing was saved. | 1 |
 | `failed` | It couldn't be read or saved, or it's a folder that couldn't be listed. | 2 |
 | `failed` | The readers differ, or its copy reads back wrong. | 3 |
-| `skipped` | It isn't a page. Links, pipes and devices are never followed or opened. | 0 |
 
-Standard error has the reason for each damaged or failed line, and the highest code is the run's.
-It stops with 2 if the report can't be written. A report without its counts is unfinished.
+Standard error gives the reason for each damaged or failed page, and the run exits with the highest
+code. Before you wipe the tablets, check that it exited with 0.
 
-Names are printed as they are, with two exceptions. A backslash is doubled. Each byte of a control
-character, a line or paragraph separator or a text direction mark, and each byte that isn't UTF-8, is
-shown as `\x` and two hex digits. So a line break is `\x0a`. The saved files keep the real names.
+## Working on one page
+The other three commands each do one part of that job.
 
-It refuses with 2, and makes nothing, if FOLDER can't be listed, if DEST isn't a folder, or if one lies
-within the other.
+    out/inkread export samples/sums.ink --out tmp/sums.svg
+    out/inkread clean samples/sums.ink --out tmp/clean.ink
+    out/inkread compare samples/sums.ink tmp/clean.ink
 
-## Limits
-- No file from a real tablet has been tried. The format in FORMAT.md is this project's own.
-- A damaged file is refused, and gives no page at all. That includes one whose end is zeros, as a
-  power cut can leave.
-- Whole records that were lost from a file's middle can't be noticed. Such a file reads as whole,
-  with any ink that those records took back.
-- A file that's cut short keeps any ink that its lost actions took back, and its drawing doesn't show
-  that it was cut. If you recover the whole file and archive it again, the page fails, because its old
-  clean copy differs. The old drawing then stays in DEST. Remove the old copy and archive once more.
-- A drawing that you've edited is replaced without a word by the next save to its place.
-- Saved files and folders follow the umask, so a private page's drawing and copy may not be private.
-- `archive` can miss that FOLDER and DEST overlap if one disk is mounted in two places, and they're
-  named through different mounts.
-- Archives take turns by locking folders in DEST. Some disks can't do that, and on a network drive it
-  may not work between computers. There, run one archive into a DEST at a time, or pages with
-  clashing names could be given one drawing.
+- `export` saves the drawing, which has a group for each layer. Without `--out`, it prints it.
+- `clean` has the old recorder write the clean copy.
+- `compare` checks that the old reader finds the same strokes, pens and points in each file.
 
-## The old library
-legacy/ has the notebook's C recorder and page reader, which inkread calls in a sandbox. FORMAT.md
-describes their files. They also build into a small program that records a page from a script:
-
-    cc -O2 -o /tmp/oldink legacy/*.c
-    /tmp/oldink record < samples/sums.txt > /tmp/sums.ink
-    /tmp/oldink read < /tmp/sums.ink
+They use the same exit codes, and a wrong argument gives 2. A file that's cut short gives a warning,
+and exits with 0. Its clean copy has no closing record, so it's cut short too, and gives the same
+warning. No command replaces a *notebook*, which is any ordinary file that begins with `INK1`, whether
+it's whole, cut short or damaged.
 
 ## What's proved
+In short, it's proved that a drawing has exactly the ink that was left on the page, that a pupil's
+actions never change a teacher's marks, and that a cut file gives the page as of its last complete
+action. It's only tested that the old reader agrees, so `archive` checks that on each of your pages.
+The lists below say exactly what's covered. A proof holds for every input, and a test only for those
+that were tried.
+
 From a file to its page:
 - A record gives an action exactly when its body holds that action's bytes, as FORMAT.md lays them
   out. No file can crash or hang inkread's own reader, given enough memory and time.
@@ -187,11 +145,97 @@ In an archive:
   crash. It also covers knowing the input or another notebook by another name, such as a link, that
   other files are still replaced, that an input which is named as an unfinished save is refused, and
   that two runs which save to one file do take turns.
+- **What it reads.** It reads only what its command line names, what lies under FOLDER and DEST, and
+  its two streams. package.stet doesn't enforce that, and says why. A test builds a copy that has
+  this limit, and runs each command with it.
 - **The rest of `archive`.** That covers finding and sorting every file, telling pages from other
   files, which places and streams are refused, a line's wording, and runs that are stopped or run at
   once. Files and folders that can't be read, and disks that ignore letter case, are only simulated.
 
 No test opens a drawing in an SVG viewer. Tests read its layers, pens and points back from its text.
+
+## Rare cases
+### A file is already there
+`--out` never replaces the input or another notebook, by any name or link. Both are refused with 2,
+and so is an ordinary file that can't be read. There's no option to force it, so delete the file if
+you mean to. If another notebook already holds exactly what would be saved, the command succeeds, so
+`clean` can be run twice. Any other file is replaced, and pipes and devices are just written to.
+
+`archive` saves by the same rules. It writes neither of a page's files if either place is refused,
+isn't an ordinary file, or lies behind a link below DEST.
+
+### A save was stopped
+A save that's stopped may leave a hidden file, such as `.p1.ink.21517b75af8e7548.saving~`, which the
+next save to that place removes. To rescue one, rename it first. With `--out`, an input that has such
+a name, or is a symbolic link to one, is refused with 2. `archive` fails a page of that name.
+
+### Output is sent to a notebook
+If standard output or standard error goes to any notebook, to an input, or to a file under an
+archive's FOLDER, the command exits with 2 and saves nothing. The same goes for a file of four bytes
+or more that can't be read, such as another user's log, since it may be a notebook. That comes before
+help and any other error. The reason goes to standard error, unless that's such a file too. This can't
+save a file from the shell's `>`, which empties it before inkread starts.
+
+### FOLDER or DEST can't be used
+`archive` refuses with 2, and makes nothing, if FOLDER can't be listed, if DEST isn't a folder, or if
+one lies within the other.
+
+### FOLDER changes during a run
+After its report, a run lists FOLDER again. If a file there has no line, because it was added,
+renamed or put in another's place, the run says that FOLDER changed and must be archived again. It
+then exits with 2, or 3 if a page called for that. A run can't notice any of these:
+- a file whose contents change after it was read, such as a page that was still being copied, and
+  was archived as cut short
+- a file that's deleted and made again under the same name, if the disk gives it the same inode
+- a file that comes and goes between the two listings, or is removed after it was read
+- anything that arrives once the last listing has passed its folder, or that a shared drive isn't
+  showing yet
+
+### Two pages need one drawing's name
+To find a page's drawing, look at the same path under `DEST/drawings`, with `.svg` in place of a final
+`.ink` in any letter case. Any other page has `.svg` added, and so does one whose whole name is `.ink`.
+
+| The page, below FOLDER | Its drawing, below DEST/drawings |
+|-|-|
+| `4b/p1.ink` | `4b/p1.svg` |
+| `term.ink/P2.INK` | `term.ink/P2.svg` |
+| `4b/p3.ink.bak` | `4b/p3.ink.bak.svg` |
+| `4b/.ink` | `4b/.ink.svg` |
+
+So `p1`, `p1.INK` and `p1.ink` in one folder all need `p1.svg`. They share it if their drawings are
+the same. Otherwise the first to be archived keeps it, for as long as its clean copy is in DEST, and
+the others fail until you rename them. Drawings that earlier versions saved, such as `p1.ink.svg`,
+stay where they are. If a page `p1.ink.ink` fails because it needs that name, move the old drawing.
+
+### The report has odd names, or no counts
+The report is sorted by the bytes of each path. A run stops with 2 if its report can't be written, so
+a report without its counts is unfinished.
+
+Names are printed as they are, with two exceptions. A backslash is doubled. Each byte of a control
+character, a line or paragraph separator or a text direction mark, and each byte that isn't UTF-8, is
+shown as `\x` and two hex digits. So a line break is `\x0a`. The saved files keep the real names.
+
+### The old library runs out of memory
+`compare` and `clean` then stop with 101, and save nothing. `archive` fails that page, and goes on.
+
+## Limits
+- No file from a real tablet has been tried. The format in FORMAT.md is this project's own.
+- A damaged file is refused, and gives no page at all. That includes one whose end is zeros, as a
+  power cut can leave.
+- Whole records that were lost from a file's middle can't be noticed. Such a file reads as whole,
+  with any ink that those records took back.
+- A file that's cut short keeps any ink that its lost actions took back, and its drawing doesn't show
+  that it was cut. If you recover the whole file and archive it again, the page fails, because its old
+  clean copy differs. The old drawing then stays in DEST. Remove the old copy and archive once more.
+- A drawing that you've edited is replaced without a word by the next save to its place.
+- Saved files and folders follow the umask, so a private page's drawing and copy may not be private.
+- If the system can't say what a stream goes to, as with a file whose path is over 4,096 bytes,
+  inkread prints to it, even if it's a notebook.
+- `archive` can miss that FOLDER and DEST overlap if one disk is mounted in two places, and they're
+  named through different mounts.
+- Archives take turns by locking folders in DEST. Some disks can't do that, and on a network drive it
+  may not work between computers. There, run one archive into a DEST at a time, or pages with
+  clashing names could be given one drawing.
 
 ## Speed
 The page in test/large.sh, with a million points in 20,000 strokes and 2,000 erasures, exports in
@@ -203,3 +247,28 @@ with 2,000 erasures near it takes about 30.
 Archiving the 10,000 pages in test/many.sh, of 625 points each, takes about 7 seconds and 7 MB, and
 a second run 3 seconds. Each file is synced, which took 0.1 ms here, so a slower disk takes longer.
 Memory grows with the number of names and with the largest page, but not with the total ink.
+
+## The old library
+legacy/ has the notebook's C recorder and page reader, which inkread calls in a sandbox. FORMAT.md
+describes their files. They also build into a small program that records a page from a script:
+
+    cc -O2 -o /tmp/oldink legacy/*.c
+    /tmp/oldink record < samples/sums.txt > /tmp/sums.ink
+    /tmp/oldink read < /tmp/sums.ink
+
+## Finding your way in the code
+NOTES.md has the rules that must always hold. src/main.stet has the command line and the claims about
+the whole program, and its parts do all the reading, saving and printing.
+
+| To change | Look in src/ at |
+|-|-|
+| how a file becomes a page | format.stet, page.stet, eraser.stet and proofs/ |
+| a drawing or a clean copy | svg.stet and clean.stet |
+| a command | archive.stet, compare.stet, and output.stet for `export` and `clean` |
+| how any file is saved | saving.stet |
+| what an archive finds, saves and reports | listing.stet, destination.stet, places.stet and report.stet |
+| where the streams may go | streams.stet |
+| a failure's message or exit code | failures.stet |
+
+`stet prove` checks the proofs. `stet test --scripts` runs the .tests files in src/, and then the
+scripts in test/, which try the built program on a real disk.
