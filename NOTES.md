@@ -9,7 +9,8 @@
 6. A clean copy has the same page as its original and nothing of what I took back, and it's cut short
    exactly when its original is.
 7. Nothing that the program saves or prints changes or removes a file that's being read, anything
-   under FOLDER, or a notebook that's already there.
+   under FOLDER, or a notebook that's already there. (A stopped save's hidden file doesn't count as
+   a notebook, unless it's being read.)
 8. An archive that exits with 0 has a line for every file under FOLDER. No file has two, and the
    counts match the lines.
 9. A page is reported as whole or cut short only if both readers agree on it, and its own drawing

@@ -117,7 +117,7 @@ In an archive:
   then has a line. That this listing misses nothing while files move is only tested.
 - A page only counts as whole or cut short if both readers found the same in its file, and its own
   drawing and clean copy were saved in their places, or were there already.
-- A drawing is named as described above, whatever its page's name.
+- A drawing and a clean copy are named as this page describes, whatever their page's name.
 - Only a page's drawing and clean copy are saved, each after the system has shown that there's no
   notebook in its place.
 - Both of a page's places are checked before either file is saved. It's proved that the checks are
@@ -191,7 +191,9 @@ then exits with 2, or 3 if a page called for that. A run can't notice any of the
 - anything that arrives once the last listing has passed its folder, or that a shared drive isn't
   showing yet
 
-### Two pages need one drawing's name
+### A page has an unusual name, or two need the same drawing
+A page's clean copy always keeps its full name, at the same path under `DEST/clean`.
+
 To find a page's drawing, look at the same path under `DEST/drawings`, with `.svg` in place of a final
 `.ink` in any letter case. Any other page has `.svg` added, and so does one whose whole name is `.ink`.
 
